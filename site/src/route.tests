@@ -1,0 +1,65 @@
+import ./round { preview_end }
+
+// Every round that any route can be dealt at this light.
+fn all_rounds(light: Light) -> List<Round> {
+  periods_at(light).flat_map(periods => {
+    meetings_at(light).filter_map(meeting => Round.from(periods.through(meeting)))
+  })
+}
+
+test "each choice of periods makes plenty of rounds" (light: Light) {
+  rounds = all_rounds(light)
+  for periods in periods_at(light) {
+    expect rounds.count(round => round.rhythms == periods.through(round.meeting)) >= 50
+  }
+}
+
+test "no wait is under three seconds" (light: Light) {
+  expect all_rounds(light).all(round => round.wait() >= 60)
+}
+
+// Whether every rhythm strikes at this tick or the next, which is too close to tell from a meeting.
+fn seem_to_meet(rhythms: Rhythms, tick: Int) -> Bool {
+  rhythms.parts().all(((_, rhythm)) => rhythm.strikes_at(tick) or rhythm.strikes_at(tick + 1))
+}
+
+test "nothing that looks like a meeting comes before the real one" (light: Light) {
+  for round in all_rounds(light) {
+    for tick in 0..round.meeting - 1 { expect not seem_to_meet(round.rhythms, tick) }
+  }
+}
+
+test "a pair can't slip past each other without meeting" (light: Light) {
+  for periods in periods_at(light) {
+    if periods.dog is not none { continue }
+    (slow, quick) = (max(periods.wipers, periods.signal), min(periods.wipers, periods.signal))
+    expect min(slow - quick, (slow - 2 * quick).abs()) == slow.gcd(quick)
+  }
+}
+
+test "the preview shows at least three strikes of everything" (light: Light) {
+  for round in all_rounds(light) {
+    for (_, rhythm) in round.rhythms.parts() { expect rhythm.strikes_until(preview_end).size >= 3 }
+  }
+}
+
+fn is_nearly_twice(slow: Int, quick: Int) -> Bool { 0 < (slow - 2 * quick).abs() <= 2 }
+
+test "each light is what its hint says" (route: Route, light: Light) {
+  rhythms = deal(route, light).rhythms
+  (wipers, signal) = (rhythms.wipers.period, rhythms.signal.period)
+  expect (rhythms.dog is not none) == (light is :kennel | :market | :orchard)
+  match light {
+    :alder => expect wipers - signal == 3
+    :canal => expect (wipers - signal).abs() == 2
+    :foundry | :orchard => expect is_nearly_twice(wipers, signal)
+    :harbor => expect is_nearly_twice(signal, wipers)
+    :kennel | :market => expect 0 < wipers - signal <= 8
+  }
+}
+
+test "a route always deals the same rounds, and other routes deal others" {
+  expect deal(7, :canal) == deal(7, :canal)
+  meetings = Set.of(List.filled_by(40, i => deal(i + 1, :canal).meeting))
+  expect meetings.size >= 30
+}
