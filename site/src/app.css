@@ -1,0 +1,19 @@
+.page {
+  /* The picture keeps its shape, so the page narrows until all of it fits a short window. */
+  width: min(100%, max(56rem, (100dvh - 23rem) * 2.7));
+  margin-inline: auto;
+  padding: 0 1rem 1rem;
+  outline: none;
+}
+
+.car {
+  overflow: clip;
+  border: 1px solid var(--rule);
+  border-radius: 20px;
+  background: var(--dash);
+}
+
+@media (max-width: 40rem) {
+  .page { padding: 0 }
+  .car { border-inline: none; border-radius: 0 }
+}

@@ -1,0 +1,30 @@
+// Steps that the page tests share. They drive route 7, whose first light has wipers that strike
+// every 39 ticks from tick 17, and a signal every 36 from tick 2. Those meet at tick 290.
+import test_tabs { BrowserTab, css, open_tab, wait }
+
+pub fn start_driving() -> BrowserTab {
+  tab = open_tab("/?route=7")
+  tab.set_frame_rate(10)
+  tab
+}
+
+// The car takes 2.5 seconds to roll up, and then the preview takes 8.
+pub fn wait_for_fog() { wait(11s) }
+
+pub fn lock_in_at(tab: BrowserTab, tick: Int) {
+  tab.type("Your mark", "{tick}")
+  tab.click("Lock it in")
+}
+
+// Plays a light from its start to its result.
+pub fn play_light(tab: BrowserTab, mark: Int) {
+  wait_for_fog()
+  lock_in_at(tab, mark)
+  tab.click("Skip the wait")
+}
+
+pub fn text_of(tab: BrowserTab, selector: Str) -> Text { tab.texts(css(selector)).join(" | ") }
+
+pub fn attribute_of(tab: BrowserTab, selector: Str, name: Str) -> Text {
+  tab.attribute(css(selector), name) else panic("{selector} has no {name}")
+}

@@ -1,0 +1,63 @@
+// What to do now, and the buttons to do it with.
+import icons { Icon }
+import ./game
+import ./score { Guess, grade }
+import ./words
+
+pub view Panel() {
+  <section class="panel">
+    <div class="message" role="status"><Message/></div>
+    <div class="buttons"><Buttons/></div>
+  </section>
+}
+
+view Message() {
+  live who = if game.round.rhythms.dog is none { "the two" } else { "all three" }
+
+  match game.phase {
+    :watching => <Lines title="Watch and listen">{game.trip.light().hint}</Lines>
+    :marking => <Lines title="When will {@who} next strike together?">
+      "Time stands still while the glass is fogged. Mark the moment on the timeline."
+    </Lines>
+    :playing_out => <Lines title="Wait for it…">
+      "The light turns green when {@who} strike together."
+    </Lines>
+    :revealed => if game.stop.guess() is some(guess) { <Result guess={guess}/> }
+  }
+}
+
+view Lines(title: Str, children: view()) {
+  <div>
+    <h2>{title}</h2>
+    <p>children()</p>
+  </div>
+}
+
+view Result(guess: Guess) {
+  <p class="points"><b>"{guess.points()}"</b> " points"</p>
+  <Lines title={grade(guess.points()).headline}>{words.verdict(guess)}</Lines>
+}
+
+// No button appears in the spot that another has just left, where a late click would land on it.
+view Buttons() {
+  match game.phase {
+    :watching => <button class="primary" disabled>"Lock it in"</button>
+    :marking => {
+      <button class="ghost" on.click={game.act(:watch_again)}>
+        <Icon name={icons.rotate_ccw}/>"Watch again"
+      </button>
+      <button class="primary" disabled={game.stop.mark is none} on.click={game.act(:lock_in)}>
+        "Lock it in"
+      </button>
+    }
+    :playing_out => {
+      <button class="ghost" on.click={game.act(:skip_wait)}>
+        <Icon name={icons.fast_forward}/>"Skip the wait"
+      </button>
+      <button class="primary" disabled>"Locked in"</button>
+    }
+    :revealed => <button class="primary" autofocus on.click={game.act(:drive_on)}>
+      "Drive on"
+    </button>
+  }
+}

@@ -1,0 +1,87 @@
+.timeline { padding: 0.75rem 1.5rem 0 }
+
+.legend {
+  display: flex;
+  gap: 0 1.25rem;
+  margin: 0;
+  padding: 0;
+  list-style: none;
+  font-size: 0.85rem;
+  font-weight: 600;
+  white-space: nowrap;
+}
+.legend li { color: var(--part) }
+.legend li::before {
+  content: "";
+  display: inline-block;
+  width: 3px;
+  height: 0.8em;
+  margin-right: 0.45em;
+  border-radius: 2px;
+  background: currentColor;
+}
+.legend small { color: var(--dim); font-size: inherit; font-weight: 400 }
+
+.track { position: relative; height: 7.25rem; margin-top: 0.75rem }
+.track svg { position: absolute; inset: 0; width: 100%; height: 100%; overflow: visible }
+.track line { vector-effect: non-scaling-stroke; stroke-linecap: round }
+.ground { stroke: #46516b }
+.strikes { stroke: var(--part); stroke-width: 3 }
+
+.mist {
+  position: absolute;
+  inset: 0;
+  border-radius: 0 10px 10px 0;
+  background: linear-gradient(90deg, #c5d3ea14, #c5d3ea0a);
+  transition: background-color 0.8s;
+}
+.open .mist { background-color: #c5d3ea1c }
+.track:has(:focus-visible) .mist { outline: 1px solid #c5d3ea70 }
+
+.playhead { position: absolute; inset-block: 0; border-left: 1px solid #ffffff70 }
+
+.marker { position: absolute; inset: 0; cursor: crosshair; touch-action: none; user-select: none }
+.marker p {
+  position: absolute;
+  inset: 0 0 20% 33.3%;
+  display: grid;
+  place-items: center;
+  margin: 0;
+  padding: 0 1rem;
+  text-align: center;
+  pointer-events: none;
+}
+
+.flag { position: absolute; inset-block: 0; width: 0; pointer-events: none }
+.flag::before {
+  content: "";
+  position: absolute;
+  inset: -0.3rem -1px;
+  background: var(--flag);
+  box-shadow: 0 0 12px var(--flag);
+}
+.flag span {
+  position: absolute;
+  padding: 0.1rem 0.55rem;
+  border-radius: 6px;
+  background: var(--flag);
+  color: var(--night);
+  font-size: 0.8rem;
+  font-variant-numeric: tabular-nums;
+  white-space: nowrap;
+}
+.flag.mark { --flag: var(--ink) }
+.flag.mark span { bottom: 100% }
+.flag.meeting { --flag: var(--go) }
+.flag.meeting span { top: 100% }
+
+.axis { position: relative; height: 1.6rem; color: var(--dim); font-size: 0.75rem }
+.axis span { position: absolute; top: 0.2rem; white-space: nowrap }
+.axis .covered { visibility: hidden }
+
+@media (max-width: 40rem) {
+  .timeline { padding-inline: 1rem }
+  .legend { gap: 0 0.75rem; font-size: 0.75rem }
+  .track { margin-top: 1.75rem }
+  .strikes { stroke-width: 2 }
+}

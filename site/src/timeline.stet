@@ -1,0 +1,137 @@
+// The timeline, which shows the strikes so far and takes the player's mark.
+import ./game
+import ./rhythm { Part, Rhythm, ms_per_tick, ticks_per_second }
+import ./round { preview_end, timeline_end }
+import ./words
+
+// The drawing is stretched to fit, so that across it one unit is one tick. Its ground is at y = 0.
+const sky = 100
+const underground = 26
+
+const label_spacing = 4 * ticks_per_second
+
+// Each rhythm has a height as well as a color, so that they can be told apart when they coincide.
+table height_of(part: Part) -> Int {
+  :wipers => 90
+  :signal => 64
+  :dog    => 40
+}
+
+fn percent_along(tick: F64) -> F64 { tick * 100.0 / F64(timeline_end) }
+
+// Where the playhead is, in ticks.
+live playhead = (F64(game.stop.clock_ms) / F64(ms_per_tick)).clamp(0.0, F64(timeline_end))
+
+pub view Timeline() {
+  live fog_edge = max(@playhead, F64(preview_end))
+
+  <section class="timeline" aria-label="Timeline">
+    <Legend/>
+    <div class="track" class.open={game.phase == :marking}>
+      <svg
+        viewBox="0 {-sky} {timeline_end} {sky + underground}"
+        preserveAspectRatio="none"
+        aria-hidden="true"
+      >
+        <line class="ground" x2={timeline_end}/>
+        for (part, rhythm) in game.round.rhythms.parts() key part {
+          <Strikes part={part} rhythm={rhythm}/>
+        }
+      </svg>
+      if game.phase != :revealed {
+        <div class="mist" style.left="{percent_along(@fog_edge)}%"></div>
+        <div class="playhead" style.left="{percent_along(@playhead)}%"></div>
+      }
+      if game.stop.mark is some(mark) { <Flag kind={:mark} tick={mark}/> }
+      if game.phase == :revealed { <Flag kind={:meeting} tick={game.round.meeting}/> }
+      if game.phase == :marking { <Marker/> }
+    </div>
+    <Axis/>
+  </section>
+}
+
+view Legend() {
+  <ul class="legend">
+    for (part, rhythm) in game.round.rhythms.parts() key part {
+      <li class={part.name}>
+        {part.label}
+        // With the periods in hand, the game would be a sum.
+        if game.phase == :revealed { <small>" every {words.seconds(rhythm.period)}"</small> }
+      </li>
+    }
+  </ul>
+}
+
+view Strikes(part: Part, rhythm: Rhythm) {
+  live ticks = rhythm.strikes_until(min(game.tick, timeline_end))
+
+  <g class="strikes {part.name}">
+    for tick in @ticks { <line x1={tick} x2={tick} y2={-height_of(part)}/> }
+  </g>
+}
+
+table FlagKind | label: Str {
+  mark         | "You"
+  meeting      | "Together"
+}
+
+view Flag(kind: FlagKind, tick: Int) {
+  live along = percent_along(F64(tick))
+
+  <div class="flag {kind.name}" style.left="{@along}%">
+    // Shifting the label by the same share of its own width keeps it on the track at either end.
+    <span style.translate="{-@along}%">"{kind.label} " <b>{words.seconds(tick)}</b></span>
+  </div>
+}
+
+view Axis() {
+  <div class="axis" aria-hidden="true">
+    for tick in 0..=timeline_end by label_spacing {
+      along = percent_along(F64(tick))
+      is_covered = game.phase == :revealed and (tick - game.round.meeting).abs() < label_spacing
+      <span class.covered={is_covered} style.left="{along}%" style.translate="{-along}%">
+        "{tick / ticks_per_second} s"
+      </span>
+    }
+  </div>
+}
+
+// The pointer drags over the whole track. Keys and screen readers get a slider that isn't seen.
+view Marker() {
+  var dragging_pointer: Int? = none
+
+  live slider_tick: Int = game.stop.mark else (preview_end + timeline_end) / 2
+
+  fn mark_at(event: PointerEvent) {
+    tick = (event.x / event.width * F64(timeline_end)).round()
+    game.act(:mark(tick.to_int_clamped(0, timeline_end)))
+  }
+
+  <div
+    class="marker"
+    on.pointerdown={
+      if event.button != 0 { return }
+      @dragging_pointer = event.id
+      mark_at(event)
+    }
+    on.pointermove={if @dragging_pointer == event.id { mark_at(event) }}
+    on.pointerup={if @dragging_pointer == event.id { @dragging_pointer = none }}
+    on.pointercancel={if @dragging_pointer == event.id { @dragging_pointer = none }}
+    on.click={Window.focus("mark")}
+  >
+    if game.stop.mark is none { <p>"Mark the moment somewhere in here"</p> }
+  </div>
+  <input
+    id="mark"
+    class="sr-only"
+    type="range"
+    autofocus
+    aria-label="Your mark"
+    aria-valuetext={if game.stop.mark is some(mark) { words.seconds(mark) } else { "not placed" }}
+    min={preview_end + 1}
+    max={timeline_end}
+    value={@slider_tick}
+    on.input={game.act(:mark(value))}
+    on.keydown.enter.prevent={game.act(:lock_in)}
+  />
+}

@@ -1,0 +1,66 @@
+import test_tabs { BrowserTab, css, wait }
+import ./driver { attribute_of, lock_in_at, play_light, start_driving, text_of, wait_for_fog }
+
+with test_tabs
+
+fn strikes(tab: BrowserTab, part: Str) -> Text {
+  lines = ".strikes.{part} line"
+  ticks = List.filled_by(
+    tab.count(css(lines)),
+    i => attribute_of(tab, "{lines}:nth-child({i + 1})", "x1"),
+  )
+  ticks.join(" ")
+}
+
+test "strikes are drawn as they happen, and the fog gives nothing away however long it lasts" {
+  tab = start_driving()
+  wait(5s)
+  expect strikes(tab, "wipers") == "17" and strikes(tab, "signal") == "2 38"
+  wait(1m)
+  expect strikes(tab, "wipers") == "17 56 95 134"
+  expect strikes(tab, "signal") == "2 38 74 110 146"
+  expect text_of(tab, ".flag") == "" and text_of(tab, ".legend li") == "Wipers | Signal"
+}
+
+test "the result shows the meeting, the mark and the periods" {
+  tab = start_driving()
+  play_light(tab, 303)
+  expect strikes(tab, "wipers") == "17 56 95 134 173 212 251 290"
+  expect strikes(tab, "signal") == "2 38 74 110 146 182 218 254 290"
+  expect text_of(tab, ".flag") == "You 15.15 s | Together 14.50 s"
+  expect text_of(tab, ".legend li") == "Wipers every 1.95 s | Signal every 1.80 s"
+}
+
+// Moves the pointer to where this many of the timeline's 24 seconds have passed.
+fn point_at_second(tab: BrowserTab, second: F64) {
+  tab.point_at(css(".track"), tab.bounding_box(css(".track")).width * second / 24.0, 40.0)
+}
+
+test "the mark follows a drag, stays in the fog, and is left where it's dropped" {
+  tab = start_driving()
+  wait_for_fog()
+  point_at_second(tab, 12.0)
+  expect text_of(tab, ".flag") == ""
+  tab.pointer_down()
+  expect text_of(tab, ".flag") == "You 12.00 s"
+  point_at_second(tab, 3.0)
+  expect text_of(tab, ".flag") == "You 8.05 s"
+  point_at_second(tab, 18.0)
+  tab.pointer_up()
+  point_at_second(tab, 20.0)
+  expect text_of(tab, ".flag") == "You 18.00 s"
+
+  track = tab.bounding_box(css(".track"))
+  expect tab.bounding_box(css(".flag.mark")).x.is_near(track.x + track.width * 0.75, 1.0)
+}
+
+test "a mark that's locked in during a drag stops following the pointer" {
+  tab = start_driving()
+  wait_for_fog()
+  point_at_second(tab, 12.0)
+  tab.pointer_down()
+  tab.press_in("Your mark", "enter")
+  point_at_second(tab, 18.0)
+  tab.pointer_up()
+  expect tab.is_visible("Wait for it…") and text_of(tab, ".flag") == "You 12.00 s"
+}

@@ -1,0 +1,21 @@
+// The page's figures and sentences.
+import ./rhythm { ms_per_tick }
+import ./score { Guess }
+
+// A tick is a whole number of hundredths, so this is exact.
+pub fn seconds(ticks: Int) -> Text {
+  hundredths = ticks * ms_per_tick / 10
+  "{hundredths / 100}.{(hundredths % 100).zero_pad(2)} s"
+}
+
+pub fn miss(guess: Guess) -> Text {
+  if guess.miss() == 0 { return "exact" }
+  side = if guess.mark < guess.round.meeting { "early" } else { "late" }
+  "{seconds(guess.miss())} {side}"
+}
+
+pub fn verdict(guess: Guess) -> Text {
+  wait = seconds(guess.round.wait())
+  if guess.miss() == 0 { return "You called it to the tick, after a wait of {wait}." }
+  "You were {miss(guess)}, which is {guess.percent_off()}% of the {wait} wait."
+}
