@@ -8,6 +8,7 @@
   --dog: #ff7fb0;
   --go: #4dea9c;
   --night: #0a0d16;
+  --background: var(--night);
   --dash: #11151f;
   --rule: #2a3245;
   --ink: #eef2fb;
@@ -16,7 +17,8 @@
   --font-heading: "Iowan Old Style", "Palatino Linotype", Palatino, Georgia, "Liberation Serif", serif;
 }
 
-body { background: var(--night); color: var(--ink) }
+html { color-scheme: dark }
+body { color: var(--ink) }
 
 /* Anything that belongs to a rhythm takes its color from one of these. */
 .wipers { --part: var(--wipers) }

@@ -11,6 +11,7 @@ pub var trip = Trip(linked_route() else random_route())
 pub live stop = @trip.stop
 pub live round = @stop.round
 pub live phase = @stop.phase
+pub live is_locked = @stop.is_locked()
 pub live tick = @stop.tick()
 
 fn linked_route() -> Route? {

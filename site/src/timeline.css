@@ -26,7 +26,20 @@
 .track svg { position: absolute; inset: 0; width: 100%; height: 100%; overflow: visible }
 .track line { vector-effect: non-scaling-stroke; stroke-linecap: round }
 .ground { stroke: #46516b }
-.strikes { stroke: var(--part); stroke-width: 3 }
+.strikes { stroke: var(--part); stroke-width: 3; transition: scale 0.5s }
+
+/* The strikes fold down under the ground, to make room for the ribbons. */
+.traced .strikes { scale: 1 -0.22 }
+.ribbon {
+  fill: var(--part);
+  fill-opacity: 0.6;
+  stroke: var(--part);
+  stroke-width: 0.75;
+  vector-effect: non-scaling-stroke;
+  animation: appear 0.7s;
+}
+@keyframes appear { from { opacity: 0 } }
+.bead { stroke: var(--part); stroke-width: 11 }
 
 .mist {
   position: absolute;
@@ -62,6 +75,7 @@
 }
 .flag span {
   position: absolute;
+  z-index: 1;
   padding: 0.1rem 0.55rem;
   border-radius: 6px;
   background: var(--flag);

@@ -1,5 +1,7 @@
 // The timeline, which shows the strikes so far and takes the player's mark.
 import ./game
+import ./motion
+import ./ribbon { height_of }
 import ./rhythm { Part, Rhythm, ms_per_tick, ticks_per_second }
 import ./round { preview_end, timeline_end }
 import ./words
@@ -9,13 +11,6 @@ const sky = 100
 const underground = 26
 
 const label_spacing = 4 * ticks_per_second
-
-// Each rhythm has a height as well as a color, so that they can be told apart when they coincide.
-table height_of(part: Part) -> Int {
-  :wipers => 90
-  :signal => 64
-  :dog    => 40
-}
 
 fn percent_along(tick: F64) -> F64 { tick * 100.0 / F64(timeline_end) }
 
@@ -27,17 +22,8 @@ pub view Timeline() {
 
   <section class="timeline" aria-label="Timeline">
     <Legend/>
-    <div class="track" class.open={game.phase == :marking}>
-      <svg
-        viewBox="0 {-sky} {timeline_end} {sky + underground}"
-        preserveAspectRatio="none"
-        aria-hidden="true"
-      >
-        <line class="ground" x2={timeline_end}/>
-        for (part, rhythm) in game.round.rhythms.parts() key part {
-          <Strikes part={part} rhythm={rhythm}/>
-        }
-      </svg>
+    <div class="track" class.open={game.phase == :marking} class.traced={game.is_locked}>
+      <Drawing/>
       if game.phase != :revealed {
         <div class="mist" style.left="{percent_along(@fog_edge)}%"></div>
         <div class="playhead" style.left="{percent_along(@playhead)}%"></div>
@@ -60,6 +46,34 @@ view Legend() {
       </li>
     }
   </ul>
+}
+
+view Drawing() {
+  live parts = game.round.rhythms.parts()
+
+  <svg
+    viewBox="0 {-sky} {timeline_end} {sky + underground}"
+    preserveAspectRatio="none"
+    aria-hidden="true"
+  >
+    <clipPath id="so-far"><rect y={-sky} width={@playhead} height={sky + underground}/></clipPath>
+    <line class="ground" x2={timeline_end}/>
+    for (part, rhythm) in @parts key part {
+      <Strikes part={part} rhythm={rhythm}/>
+      if game.is_locked { <Ribbon part={part} rhythm={rhythm}/> }
+    }
+  </svg>
+}
+
+// The ribbon is drawn up to the playhead, where a bead rides on its tip.
+view Ribbon(part: Part, rhythm: Rhythm) {
+  live outline = ribbon.outline(part, rhythm)
+  live tip = -F64(height_of(part)) * motion.lift(rhythm, game.stop.clock_ms)
+
+  <path class="ribbon {part.name}" d={@outline} clip-path="url(#so-far)"/>
+  if game.tick < timeline_end {
+    <line class="bead {part.name}" x1={@playhead} x2={@playhead} y1={@tip} y2={@tip}/>
+  }
 }
 
 view Strikes(part: Part, rhythm: Rhythm) {

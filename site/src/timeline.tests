@@ -31,6 +31,25 @@ test "the result shows the meeting, the mark and the periods" {
   expect text_of(tab, ".legend li") == "Wipers every 1.95 s | Signal every 1.80 s"
 }
 
+fn number_of(tab: BrowserTab, selector: Str, name: Str) -> F64 {
+  attribute_of(tab, selector, name).to_float() else panic("{selector}'s {name} isn't a number")
+}
+
+test "the ribbons appear once the mark is in, and are traced at the pace of the wait" {
+  tab = start_driving()
+  wait_for_fog()
+  expect tab.count(css(".ribbon")) == 0
+  lock_in_at(tab, 303)
+  wait(3s)
+  expect 216.0 <= number_of(tab, "#so-far rect", "width") <= 220.0
+  expect attribute_of(tab, ".ribbon.wipers", "d").contains("M 251 0 Q 270.5 -180 290 0 ")
+  expect attribute_of(tab, ".ribbon.signal", "d").contains("M 254 0 Q 272 -128 290 0 ")
+
+  tab.click("Skip the wait")
+  expect number_of(tab, "#so-far rect", "width") == 290.0
+  expect number_of(tab, ".bead.wipers", "y1") == 0.0 and number_of(tab, ".bead.signal", "y1") == 0.0
+}
+
 // Moves the pointer to where this many of the timeline's 24 seconds have passed.
 fn point_at_second(tab: BrowserTab, second: F64) {
   tab.point_at(css(".track"), tab.bounding_box(css(".track")).width * second / 24.0, 40.0)

@@ -1,0 +1,12 @@
+const wipers = Rhythm { period: 40, offset: 10 }
+
+test "a rhythm rests until one period before its first strike" {
+  expect lift(wipers, -2500) == 0.0 and lift(wipers, -1500) == 0.0
+  expect lift(wipers, -1000) == 0.75 and lift(wipers, -500) == 1.0
+}
+
+test "a rhythm touches down on its strikes, and on no other tick" (rhythm: Rhythm) {
+  for tick in 0..200 {
+    expect (lift(rhythm, tick * 50) == 0.0) == rhythm.strikes_at(tick)
+  }
+}
