@@ -8,6 +8,7 @@ const longest_frame_ms = 250
 
 pub var trip = Trip(linked_route() else random_route())
 
+pub live light = @trip.light()
 pub live stop = @trip.stop
 pub live round = @stop.round
 pub live phase = @stop.phase

@@ -15,7 +15,7 @@ view Message() {
   live who = if game.round.rhythms.dog is none { "the two" } else { "all three" }
 
   match game.phase {
-    :watching => <Lines title="Watch and listen">{game.trip.light().hint}</Lines>
+    :watching => <Lines title="Watch and listen">{game.light.hint}</Lines>
     :marking => <Lines title="When will {@who} next strike together?">
       "Time stands still while the glass is fogged. Mark the moment on the timeline."
     </Lines>

@@ -1,0 +1,15 @@
+// The view from the driver's seat.
+import ../game
+import ./street { Street }
+
+pub view Scene() {
+  live color = if game.phase == :revealed { "green" } else { "red" }
+
+  <div
+    class="scene"
+    role="img"
+    aria-label="A rainy night at a {@color} light on {game.light.street}"
+  >
+    <Street/>
+  </div>
+}
