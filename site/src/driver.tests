@@ -28,3 +28,7 @@ pub fn text_of(tab: BrowserTab, selector: Str) -> Text { tab.texts(css(selector)
 pub fn attribute_of(tab: BrowserTab, selector: Str, name: Str) -> Text {
   tab.attribute(css(selector), name) else panic("{selector} has no {name}")
 }
+
+pub fn number_of(tab: BrowserTab, selector: Str, name: Str) -> F64 {
+  attribute_of(tab, selector, name).to_float() else panic("{selector}'s {name} isn't a number")
+}

@@ -13,6 +13,7 @@ pub live stop = @trip.stop
 pub live round = @stop.round
 pub live phase = @stop.phase
 pub live is_locked = @stop.is_locked()
+pub live clock_ms = @stop.clock_ms
 pub live tick = @stop.tick()
 
 fn linked_route() -> Route? {

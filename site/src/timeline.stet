@@ -15,7 +15,7 @@ const label_spacing = 4 * ticks_per_second
 fn percent_along(tick: F64) -> F64 { tick * 100.0 / F64(timeline_end) }
 
 // Where the playhead is, in ticks.
-live playhead = (F64(game.stop.clock_ms) / F64(ms_per_tick)).clamp(0.0, F64(timeline_end))
+live playhead = (F64(game.clock_ms) / F64(ms_per_tick)).clamp(0.0, F64(timeline_end))
 
 pub view Timeline() {
   live fog_edge = max(@playhead, F64(preview_end))
@@ -68,7 +68,7 @@ view Drawing() {
 // The ribbon is drawn up to the playhead, where a bead rides on its tip.
 view Ribbon(part: Part, rhythm: Rhythm) {
   live outline = ribbon.outline(part, rhythm)
-  live tip = -F64(height_of(part)) * motion.lift(rhythm, game.stop.clock_ms)
+  live tip = -F64(height_of(part)) * motion.lift(rhythm, game.clock_ms)
 
   <path class="ribbon {part.name}" d={@outline} clip-path="url(#so-far)"/>
   if game.tick < timeline_end {

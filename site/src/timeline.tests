@@ -1,5 +1,7 @@
 import test_tabs { BrowserTab, css, wait }
-import ./driver { attribute_of, lock_in_at, play_light, start_driving, text_of, wait_for_fog }
+import ./driver {
+  attribute_of, lock_in_at, number_of, play_light, start_driving, text_of, wait_for_fog,
+}
 
 with test_tabs
 
@@ -29,10 +31,6 @@ test "the result shows the meeting, the mark and the periods" {
   expect strikes(tab, "signal") == "2 38 74 110 146 182 218 254 290"
   expect text_of(tab, ".flag") == "You 15.15 s | Together 14.50 s"
   expect text_of(tab, ".legend li") == "Wipers every 1.95 s | Signal every 1.80 s"
-}
-
-fn number_of(tab: BrowserTab, selector: Str, name: Str) -> F64 {
-  attribute_of(tab, selector, name).to_float() else panic("{selector}'s {name} isn't a number")
 }
 
 test "the ribbons appear once the mark is in, and are traced at the pace of the wait" {

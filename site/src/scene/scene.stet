@@ -1,6 +1,8 @@
 // The view from the driver's seat.
 import ../game
+import ./cabin { Cabin }
 import ./street { Street }
+import ./windshield { Windshield }
 
 pub view Scene() {
   live color = if game.phase == :revealed { "green" } else { "red" }
@@ -11,5 +13,7 @@ pub view Scene() {
     aria-label="A rainy night at a {@color} light on {game.light.street}"
   >
     <Street/>
+    <Windshield/>
+    <Cabin/>
   </div>
 }

@@ -1,5 +1,5 @@
-import test_tabs { css, wait }
-import ../driver { lock_in_at, start_driving, text_of, wait_for_fog }
+import test_tabs { BrowserTab, css, wait }
+import ../driver { attribute_of, lock_in_at, number_of, start_driving, text_of, wait_for_fog }
 
 with test_tabs
 
@@ -16,4 +16,34 @@ test "the light turns green at the meeting, and not at the mark" {
   expect text_of(tab, ".street text") == "Alder Street"
   tab.click("Drive on")
   expect text_of(tab, ".street text") == "Canal Road"
+}
+
+// The wipers' angle above the horizontal. A transform ends in "rotate(-DEGREES)".
+fn wiper_degrees(tab: BrowserTab) -> F64 {
+  (_, turn) = attribute_of(tab, ".wiper:last-child", "transform").cut_text("rotate(-")
+  (turn?.strip_suffix(")")?.to_float()) else panic("the wiper's transform has another form")
+}
+
+fn flash_of(tab: BrowserTab, selector: Str) -> F64 {
+  number_of(tab, "{selector} .flash", "opacity")
+}
+
+test "the wipers and the signal each keep to their own rhythm, and land together at the meeting" {
+  tab = start_driving()
+  wait_for_fog()
+
+  // The fog stops the clock 1.3 seconds into a sweep of 1.95, and 0.7 after a click.
+  expect wiper_degrees(tab).is_near(6.0 + 122.0 * 8.0 / 9.0, 0.01)
+  expect flash_of(tab, ".wiper:last-child") == 0.0 and flash_of(tab, ".signal") == 0.0
+
+  // The wipers land 0.65 seconds later, and the signal clicks after 1.1.
+  lock_in_at(tab, 200)
+  wait(0.9s)
+  expect flash_of(tab, ".wiper:last-child") > 0.5 and flash_of(tab, ".signal") == 0.0
+  wait(0.4s)
+  expect flash_of(tab, ".wiper:last-child") == 0.0 and flash_of(tab, ".signal") > 0.5
+
+  tab.click("Skip the wait")
+  expect wiper_degrees(tab) == 6.0
+  expect flash_of(tab, ".wiper:last-child") == 1.0 and flash_of(tab, ".signal") == 1.0
 }

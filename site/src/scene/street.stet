@@ -12,14 +12,14 @@ table Lamp | y: Int {
 
 live lit_lamp: Lamp = if game.phase == :revealed {
   :green
-} else if game.stop.clock_ms < arrival_ms / 2 {
+} else if game.clock_ms < arrival_ms / 2 {
   :amber
 } else {
   :red
 }
 
 // The street looms closer as the car brakes to a stop.
-live zoom = 1.08 - 0.08 * (F64(min(game.stop.clock_ms, 0)) / F64(arrival_ms)).powi(2)
+live zoom = 1.08 - 0.08 * (F64(min(game.clock_ms, 0)) / F64(arrival_ms)).powi(2)
 
 pub view Street() {
   <Layer class="street {game.light.name} shows-{@lit_lamp.name}" style.scale="{@zoom}">
