@@ -1,6 +1,7 @@
 // The inside of the car, with the turn signal between its dials.
 import ../game
 import ../motion
+import ./dog { Dog }
 import ./layer { Layer }
 
 const dash_edge = "M 0 392 Q 150 352 675 350 Q 1200 352 1350 392"
@@ -19,6 +20,7 @@ pub view Cabin() {
     <Vent x={130}/>
     <Vent x={1090}/>
     <Instruments/>
+    <Dog/>
   </Layer>
 }
 

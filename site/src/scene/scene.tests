@@ -1,5 +1,7 @@
 import test_tabs { BrowserTab, css, wait }
-import ../driver { attribute_of, lock_in_at, number_of, start_driving, text_of, wait_for_fog }
+import ../driver {
+  attribute_of, lock_in_at, number_of, play_light, start_driving, text_of, wait_for_fog,
+}
 
 with test_tabs
 
@@ -18,11 +20,13 @@ test "the light turns green at the meeting, and not at the mark" {
   expect text_of(tab, ".street text") == "Canal Road"
 }
 
-// The wipers' angle above the horizontal. A transform ends in "rotate(-DEGREES)".
-fn wiper_degrees(tab: BrowserTab) -> F64 {
-  (_, turn) = attribute_of(tab, ".wiper:last-child", "transform").cut_text("rotate(-")
-  (turn?.strip_suffix(")")?.to_float()) else panic("the wiper's transform has another form")
+// How far something is turned clockwise. Its transform ends in "rotate(DEGREES)".
+fn degrees_of(tab: BrowserTab, selector: Str) -> F64 {
+  (_, turn) = attribute_of(tab, selector, "transform").cut_text("rotate(")
+  turn?.strip_suffix(")")?.to_float() else panic("{selector}'s transform has another form")
 }
+
+fn wiper_degrees(tab: BrowserTab) -> F64 { -degrees_of(tab, ".wiper:last-child") }
 
 fn flash_of(tab: BrowserTab, selector: Str) -> F64 {
   number_of(tab, "{selector} .flash", "opacity")
@@ -46,4 +50,24 @@ test "the wipers and the signal each keep to their own rhythm, and land together
   tab.click("Skip the wait")
   expect wiper_degrees(tab) == 6.0
   expect flash_of(tab, ".wiper:last-child") == 1.0 and flash_of(tab, ".signal") == 1.0
+}
+
+test "the dog sleeps through three lights, and at the fourth his nod is part of the meeting" {
+  tab = start_driving()
+  for _ in 0..3 {
+    expect tab.count(css(".dog.asleep")) == 1 and tab.count(css(".strikes.dog")) == 0
+    play_light(tab, 300)
+    tab.click("Drive on")
+  }
+
+  // He nods every 26 ticks from tick 11, so the fog catches him 19 ticks into a nod.
+  wait_for_fog()
+  expect tab.count(css(".dog.asleep")) == 0 and tab.count(css(".strikes.dog line")) == 6
+  expect tab.is_visible("When will all three next strike together?")
+  expect degrees_of(tab, ".head").is_near(-24.0 + 42.0 * 4.0 * 19.0 * 7.0 / 676.0, 0.01)
+
+  lock_in_at(tab, 453)
+  tab.click("Skip the wait")
+  expect degrees_of(tab, ".head") == -24.0 and flash_of(tab, ".dog") == 1.0
+  expect tab.is_visible("Dead on!") and tab.count(css(".ribbon")) == 3
 }
