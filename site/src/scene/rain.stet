@@ -16,7 +16,7 @@ pub const sweep_degrees = 122.0
 pub data Drop { x: F64, y: F64, radius: F64, wipes: List<F64>, dry_for: F64 }
 
 pub fn scatter(count: Size) -> List<Drop> {
-  var rng = random.new(1), drops = List<Drop>()
+  var rng = random.new(4), drops = List<Drop>()
   for _ in 0..count {
     (x, y) = (F64(rng.between(80, layer.width - 80)), F64(rng.between(30, 340)))
     radius = 1.8 + 3.6 * rng.float().powi(2)

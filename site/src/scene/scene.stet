@@ -1,6 +1,7 @@
 // The view from the driver's seat.
 import ../game
 import ./cabin { Cabin }
+import ./fog { Fog }
 import ./street { Street }
 import ./windshield { Windshield }
 
@@ -14,6 +15,7 @@ pub view Scene() {
   >
     <Street/>
     <Windshield/>
+    <Fog/>
     <Cabin/>
   </div>
 }

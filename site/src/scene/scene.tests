@@ -2,6 +2,7 @@ import test_tabs { BrowserTab, css, wait }
 import ../driver {
   attribute_of, lock_in_at, number_of, play_light, start_driving, text_of, wait_for_fog,
 }
+import ./handwriting
 
 with test_tabs
 
@@ -70,4 +71,20 @@ test "the dog sleeps through three lights, and at the fourth his nod is part of 
   tab.click("Skip the wait")
   expect degrees_of(tab, ".head") == -24.0 and flash_of(tab, ".dog") == 1.0
   expect tab.is_visible("Dead on!") and tab.count(css(".ribbon")) == 3
+}
+
+test "the glass fogs over after the preview, shows the mark, and clears when it's locked in" {
+  tab = start_driving()
+  wait(10s)
+  expect tab.count(css(".fog.thick")) == 0
+  wait(1s)
+  expect tab.count(css(".fog.thick")) == 1
+
+  tab.type("Your mark", "347")
+  for i, letter in handwriting.write("17.35 s") {
+    expect attribute_of(tab, ".writing path:nth-child({i + 1})", "d") == letter.path
+  }
+
+  tab.click("Lock it in")
+  expect tab.count(css(".fog.thick")) == 0
 }
