@@ -14,7 +14,7 @@
   --ink: #eef2fb;
   --dim: #9aa6bd;
   --radius: 10px;
-  --font-heading: "Iowan Old Style", "Palatino Linotype", Palatino, Georgia, "Liberation Serif", serif;
+  --font-title: "Iowan Old Style", "Palatino Linotype", Palatino, Georgia, "Liberation Serif", serif;
 }
 
 html { color-scheme: dark }
@@ -24,3 +24,8 @@ body { color: var(--ink) }
 .wipers { --part: var(--wipers) }
 .signal { --part: var(--signal) }
 .dog { --part: var(--dog) }
+
+[data-grade="exact"], [data-grade="close"] { --grade: var(--go) }
+[data-grade="near"] { --grade: #f4e06a }
+[data-grade="wide"] { --grade: #ffa45c }
+[data-grade="lost"] { --grade: #ff8078 }

@@ -1,14 +1,17 @@
 // A game in which the player predicts when the rhythms in a waiting car will next strike together.
-import ./panel { Panel }
+import ./game
+import ./header { Header }
+import ./panel { Invitation, Panel }
 import ./scene/scene { Scene }
 import ./timeline { Timeline }
 
 view Page() {
   <div class="page dark">
+    <Header/>
     <main class="car">
       <Scene/>
       <Timeline/>
-      <Panel/>
+      if game.screen == :title { <Invitation/> } else { <Panel/> }
     </main>
   </div>
 }

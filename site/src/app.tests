@@ -1,7 +1,43 @@
-import test_tabs { css, wait }
-import ./driver { lock_in_at, play_light, start_driving, text_of, wait_for_fog }
+import test_tabs { css, open_tab, wait }
+import ./driver { lock_in_at, number_of, play_light, start_driving, text_of, wait_for_fog }
 
 with test_tabs
+
+test "the title screen shows a meeting, and the trip doesn't begin until it's asked to" {
+  tab = open_tab("/?route=7")
+  tab.set_frame_rate(10)
+  expect tab.count(css(".ribbon")) == 2 and text_of(tab, ".flag") == ""
+  wait(6s)
+  expect text_of(tab, ".flag") == "Together 16.50 s"
+  wait(11s)
+  expect text_of(tab, ".flag") == ""
+
+  tab.click("Start driving")
+  expect tab.is_visible("Watch and listen") and text_of(tab, ".total") == "Score 0"
+  expect tab.count(css(".ribbon")) == 0 and tab.count(css(".strikes line")) == 0
+}
+
+test "the title screen holds still for someone who has asked for less motion" {
+  tab = open_tab("/")
+  tab.set_reduced_motion(true)
+  wait(3s)
+  expect number_of(tab, "#so-far rect", "width") == 330.0
+}
+
+test "the header has each light's points and their total, once they're revealed" {
+  tab = start_driving()
+  play_light(tab, 303)
+  tab.click("Drive on")
+  wait_for_fog()
+
+  // The second meeting is at tick 417, after a wait of 257, so this is 14.4% early.
+  lock_in_at(tab, 380)
+  expect text_of(tab, ".total") == "Score 80"
+  tab.click("Skip the wait")
+  expect text_of(tab, ".total") == "Score 150"
+  expect text_of(tab, "li[data-grade]") == "Alder Street 80 | Canal Road 70"
+  expect text_of(tab, "li[aria-current=step]") == "Canal Road 70"
+}
 
 test "a light goes from the preview, through the fog and the wait, to its score" {
   tab = start_driving()

@@ -5,6 +5,7 @@ import test_tabs { BrowserTab, css, open_tab, wait }
 pub fn start_driving() -> BrowserTab {
   tab = open_tab("/?route=7")
   tab.set_frame_rate(10)
+  tab.click("Start driving")
   tab
 }
 

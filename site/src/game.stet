@@ -1,15 +1,24 @@
 // The state of the page, and the clock that drives it.
 import router
+import ./demo
 import ./route { Route, last_route }
 import ./trip { Step, Trip }
 
 // A hidden tab gets no frames, so a gap that's longer than this counts as a pause.
 const longest_frame_ms = 250
 
+pub type Screen = title | driving
+
+pub var screen = Screen.title
 pub var trip = Trip(linked_route() else random_route())
+var demo_stop = demo.start()
 
 pub live light = @trip.light()
-pub live stop = @trip.stop
+pub live guesses = @trip.guesses()
+pub live total = @trip.total()
+
+// The stop that's being shown.
+pub live stop = if @screen == :title { @demo_stop } else { @trip.stop }
 pub live round = @stop.round
 pub live phase = @stop.phase
 pub live is_locked = @stop.is_locked()
@@ -23,7 +32,19 @@ fn linked_route() -> Route? {
 
 fn random_route() -> Route { 1 + Random.below(last_route) }
 
+pub fn start() { @screen = :driving }
+
 pub fn act(step: Step) { @trip.apply(step) }
+
+fn pass_time(ms: u16) {
+  if @screen == :driving {
+    act(:pass(ms))
+  } else if Window.matches_media("(prefers-reduced-motion: reduce)") {
+    @demo_stop.skip_wait()
+  } else {
+    demo.advance(edit @demo_stop, ms)
+  }
+}
 
 task keep_time {
   run while @phase != :marking
@@ -32,7 +53,7 @@ task keep_time {
   var last_frame = (await Window.next_frame()).round()
   loop {
     now = (await Window.next_frame()).round()
-    act(:pass(u16((now - last_frame).to_int_clamped(0, longest_frame_ms))))
+    pass_time(u16((now - last_frame).to_int_clamped(0, longest_frame_ms)))
     last_frame = now
   }
 }

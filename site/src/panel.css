@@ -13,7 +13,7 @@
 .message p { margin: 0; color: var(--dim) }
 
 .points { flex: none; min-width: 4rem; font-size: 0.75rem; text-align: center }
-.points b { display: block; color: var(--ink); font-size: 2.4rem; line-height: 1 }
+.points b { display: block; color: var(--grade); font-size: 2.4rem; line-height: 1 }
 
 .buttons { display: flex; flex: none; align-items: center; gap: 0.5rem }
 .buttons button { min-height: 2.75rem }

@@ -4,6 +4,19 @@ import ./game
 import ./score { Guess, grade }
 import ./words
 
+pub view Invitation() {
+  <section class="panel">
+    <div class="message">
+      <Lines title="Seven red lights between you and home">
+        "Watch the rhythms drift apart. When the glass fogs over, call the moment when they'll next land together."
+      </Lines>
+    </div>
+    <div class="buttons">
+      <button class="primary" autofocus on.click={game.start()}>"Start driving"</button>
+    </div>
+  </section>
+}
+
 pub view Panel() {
   <section class="panel">
     <div class="message" role="status"><Message/></div>
@@ -34,7 +47,7 @@ view Lines(title: Str, children: view()) {
 }
 
 view Result(guess: Guess) {
-  <p class="points"><b>"{guess.points()}"</b> " points"</p>
+  <p class="points" data-grade={grade(guess.points()).name}><b>"{guess.points()}"</b> " points"</p>
   <Lines title={grade(guess.points()).headline}>{words.verdict(guess)}</Lines>
 }
 

@@ -28,7 +28,9 @@ pub view Timeline() {
         <div class="mist" style.left="{percent_along(@fog_edge)}%"></div>
         <div class="playhead" style.left="{percent_along(@playhead)}%"></div>
       }
-      if game.stop.mark is some(mark) { <Flag kind={:mark} tick={mark}/> }
+      if game.screen == :driving and game.stop.mark is some(mark) {
+        <Flag kind={:mark} tick={mark}/>
+      }
       if game.phase == :revealed { <Flag kind={:meeting} tick={game.round.meeting}/> }
       if game.phase == :marking { <Marker/> }
     </div>

@@ -1,0 +1,31 @@
+// The bar along the top, which has the name of the game and the score so far.
+import ./game
+import ./route { Light }
+import ./score { grade }
+
+pub view Header() {
+  <header>
+    <h1>
+      <span class="wipers">"Wipers"</span> <i>" and "</i> <span class="signal">"Turn Signal"</span>
+    </h1>
+    if game.screen == :driving { <Progress/> }
+  </header>
+}
+
+view Progress() {
+  <div class="progress">
+    <ol aria-label="Lights">
+      for i, light in Light.all key light {
+        points = game.guesses.get(i)?.points()
+        <li
+          aria-current={if light == game.light { "step" } else { "false" }}
+          data-grade={points.map(scored => grade(scored).name)}
+        >
+          <span class="sr-only">"{light.street} "</span>
+          if points is some(scored) { "{scored}" }
+        </li>
+      }
+    </ol>
+    <p class="total">"Score " <b>"{game.total}"</b></p>
+  </div>
+}
