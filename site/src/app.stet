@@ -3,15 +3,20 @@ import ./game
 import ./header { Header }
 import ./panel { Invitation, Panel }
 import ./scene/scene { Scene }
+import ./summary { Summary }
 import ./timeline { Timeline }
 
 view Page() {
   <div class="page dark">
     <Header/>
     <main class="car">
-      <Scene/>
-      <Timeline/>
-      if game.screen == :title { <Invitation/> } else { <Panel/> }
+      if game.screen == :home {
+        <Summary/>
+      } else {
+        <Scene/>
+        <Timeline/>
+        if game.screen == :title { <Invitation/> } else { <Panel/> }
+      }
     </main>
   </div>
 }

@@ -33,3 +33,14 @@ pub fn attribute_of(tab: BrowserTab, selector: Str, name: Str) -> Text {
 pub fn number_of(tab: BrowserTab, selector: Str, name: Str) -> F64 {
   attribute_of(tab, selector, name).to_float() else panic("{selector}'s {name} isn't a number")
 }
+
+// The ticks at which route 7's rhythms meet.
+pub const meetings = [290, 417, 453, 453, 345, 397, 431]
+
+pub fn drive_home(tab: BrowserTab, marks: [Int]) {
+  tab.set_frame_rate(5)
+  for i, mark in marks {
+    play_light(tab, mark)
+    tab.click(if i < 6 { "Drive on" } else { "Head home" })
+  }
+}

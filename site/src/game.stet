@@ -2,12 +2,12 @@
 import router
 import ./demo
 import ./route { Route, last_route }
-import ./trip { Step, Trip }
+import ./trip { Step, Trip, light_count }
 
 // A hidden tab gets no frames, so a gap that's longer than this counts as a pause.
 const longest_frame_ms = 250
 
-pub type Screen = title | driving
+pub type Screen = title | driving | home
 
 pub var screen = Screen.title
 pub var trip = Trip(linked_route() else random_route())
@@ -34,6 +34,19 @@ fn random_route() -> Route { 1 + Random.below(last_route) }
 
 pub fn start() { @screen = :driving }
 
+// Leaves a light that has turned green, for the next one or for home.
+pub fn drive_on() {
+  if @guesses.size == light_count { @screen = :home } else { act(:drive_on) }
+}
+
+pub fn take_new_route() {
+  @trip = Trip(random_route())
+  @screen = :driving
+
+  // Otherwise a reload would go back to the route in the link.
+  if router.query("route") is not none { router.replace("?") }
+}
+
 pub fn act(step: Step) { @trip.apply(step) }
 
 fn pass_time(ms: u16) {
@@ -47,7 +60,7 @@ fn pass_time(ms: u16) {
 }
 
 task keep_time {
-  run while @phase != :marking
+  run while @screen != :home and @phase != :marking
 
   // Each frame's time is rounded, and not each gap, so that the rounding never adds up.
   var last_frame = (await Window.next_frame()).round()

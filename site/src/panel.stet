@@ -69,8 +69,8 @@ view Buttons() {
       </button>
       <button class="primary" disabled>"Locked in"</button>
     }
-    :revealed => <button class="primary" autofocus on.click={game.act(:drive_on)}>
-      "Drive on"
+    :revealed => <button class="primary" autofocus on.click={game.drive_on()}>
+      if game.trip.is_at_last_light() { "Head home" } else { "Drive on" }
     </button>
   }
 }

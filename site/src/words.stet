@@ -19,3 +19,12 @@ pub fn verdict(guess: Guess) -> Text {
   if guess.miss() == 0 { return "You called it to the tick, after a wait of {wait}." }
   "You were {miss(guess)}, which is {guess.percent_off()}% of the {wait} wait."
 }
+
+// What a whole trip's total says about the driver. Marking the middle every time gets about 260.
+pub table rank(total: Int) -> Str {
+  700       => "You are the metronome"
+  620..=699 => "You could conduct traffic"
+  520..=619 => "You have a drummer's ear"
+  400..=519 => "You've found the beat"
+  else      => "It was a foggy night"
+}

@@ -1,0 +1,28 @@
+.summary { padding: 1.5rem; background: var(--background) }
+
+.top { display: flex; flex-wrap: wrap; align-items: center; gap: 1rem 1.75rem; margin-bottom: 1.25rem }
+.top p { margin: 0; color: var(--dim) }
+.final b { color: var(--go); font-family: var(--font-title); font-size: 4.25rem; line-height: 1 }
+.standing { flex: 1 1 14rem }
+.standing h2 { margin: 0; font-size: 1.4rem; outline: none }
+.top button { min-height: 2.75rem }
+.top .primary { font-weight: 650 }
+
+.street-name { font-weight: 600 }
+.street-name, .wait, .miss { white-space: nowrap }
+.scored { color: var(--grade); font-size: 1.15rem }
+
+svg { display: block; width: 100%; height: 2.9rem }
+.hidden-part { fill: #c5d3ea0f }
+.ribbon { fill: var(--part); opacity: 0.7 }
+line { stroke: currentColor; stroke-width: 2.5; vector-effect: non-scaling-stroke }
+.mark { color: var(--ink) }
+.meeting { color: var(--go) }
+
+.key { display: flex; justify-content: center; gap: 1.5rem; margin: 1rem 0 0; font-size: 0.8rem }
+.key span { padding-left: 0.5em; border-left: 2.5px solid }
+
+@media (max-width: 40rem) {
+  .summary { padding: 1rem }
+  .top .row, .top button { flex: 1 1 auto }
+}

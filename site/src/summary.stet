@@ -1,0 +1,98 @@
+// The end of a trip, with each light's ribbons and score.
+import fields
+import extra/data_table
+import ./game
+import ./ribbon
+import ./round { preview_end, timeline_end }
+import ./route { Light }
+import ./score { Guess, grade }
+import ./trip { perfect_total }
+import ./words
+
+// A row of the table. The cells are drawn from the guess itself, and these are what it sorts by.
+pub data Line { light: Int, street: Text, wait: Int, miss: Int, points: Int }
+pub Line is fields.Fields
+
+const columns: List<data_table.Column> = [
+  data_table.column("street", "Light", sortable: false, width: 150),
+  data_table.column("ribbons", "How it played out", sortable: false, has_data: false),
+  data_table.column("wait", "Wait", width: 110, numeric: true),
+  data_table.column("miss", "Your mark", width: 140, numeric: true),
+  data_table.column("points", "Points", width: 100, numeric: true),
+]
+
+fn lines_of(guesses: [Guess]) -> List<Line> {
+  var lines = List<Line>()
+  for light, guess in guesses {
+    street = Light.all[light].street
+    lines.push(Line {
+      light,
+      street,
+      wait: guess.round.wait(),
+      miss: guess.miss(),
+      points: guess.points(),
+    })
+  }
+
+  lines
+}
+
+pub view Summary() {
+  live table =
+    data_table.table(lines_of(game.guesses), line => "{line.light}", columns, is_paged: false)
+
+  <section class="summary">
+    <div class="top">
+      <p class="final"><b>"{game.total}"</b> " of {perfect_total}"</p>
+      <div class="standing">
+        <h2 tabindex="-1" autofocus>"Home at last. {words.rank(game.total)}."</h2>
+        <p>"Route {game.trip.route}"</p>
+      </div>
+      <div class="row">
+        <button class="primary" on.click={game.take_new_route()}>"Take a new route"</button>
+      </div>
+    </div>
+    <data_table.Table table={@table} label="Your lights">
+      view cell(line, field) {
+        if game.guesses.get(line.light) is some(guess) {
+          <Cell street={line.street} guess={guess} field={field}/>
+        }
+      }
+    </data_table.Table>
+    <p class="key"><span class="meeting">"Together"</span> <span class="mark">"Your mark"</span></p>
+  </section>
+}
+
+view Cell(street: Str, guess: Guess, field: Str) {
+  match field {
+    "street" => <span class="street-name">{street}</span>
+    "ribbons" => <Miniature guess={guess}/>
+    "wait" => <span class="wait">{words.seconds(guess.round.wait())}</span>
+    "miss" => <span class="miss">{words.miss(guess)}</span>
+    else => <b class="scored" data-grade={grade(guess.points()).name}>"{guess.points()}"</b>
+  }
+}
+
+view Miniature(guess: Guess) {
+  live meeting = guess.round.meeting
+
+  <svg
+    viewBox="0 -100 {timeline_end} 108"
+    preserveAspectRatio="none"
+    role="img"
+    aria-label="Together at {words.seconds(@meeting)}, and marked at {words.seconds(guess.mark)}"
+  >
+    <rect
+      class="hidden-part"
+      x={preview_end}
+      y="-100"
+      width={timeline_end - preview_end}
+      height="108"
+    />
+    for (part, rhythm) in guess.round.rhythms.parts() key part {
+      <path class="ribbon {part.name}" d={ribbon.outline(part, rhythm)}/>
+    }
+    <line class="mark" x1={guess.mark} x2={guess.mark} y1="-100" y2="8"/>
+    <line class="meeting" x1={@meeting} x2={@meeting} y1="-100" y2="8"/>
+  </svg>
+}

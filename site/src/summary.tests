@@ -1,0 +1,39 @@
+import test_tabs { css }
+import ./driver { attribute_of, drive_home, meetings, start_driving, text_of }
+
+with test_tabs
+
+test "the summary has every light's wait, miss and points, and their total" {
+  set_time_limit(2m)
+  tab = start_driving()
+  drive_home(tab, [303, 380, 453, 161, 350, 480, 430])
+
+  expect text_of(tab, ".street-name")
+    == "Alder Street | Canal Road | Foundry Lane | Kennel Row | Harbor Bridge | Market Cross | Orchard Hill"
+  expect text_of(tab, ".wait")
+    == "6.50 s | 12.85 s | 14.65 s | 14.65 s | 9.25 s | 11.85 s | 13.55 s"
+  expect text_of(tab, ".miss")
+    == "0.65 s late | 1.85 s early | exact | 14.60 s early | 0.25 s late | 4.15 s late | 0.05 s early"
+  expect text_of(tab, ".scored") == "80 | 70 | 100 | 0 | 94 | 28 | 98"
+  expect text_of(tab, ".final") == "470 of 700"
+  expect tab.is_visible("Home at last. You've found the beat.")
+
+  // A row keeps its own picture when the table is sorted.
+  tab.click(css("th button", text: "Points"))
+  expect text_of(tab, ".scored") == "0 | 28 | 70 | 80 | 94 | 98 | 100"
+  row = "tr:has([data-grade=wide])"
+  expect text_of(tab, "{row} .street-name") == "Market Cross"
+  expect attribute_of(tab, "{row} .mark", "x1") == "480"
+  expect attribute_of(tab, "{row} .meeting", "x1") == "397"
+  expect attribute_of(tab, "{row} .ribbon.dog", "d").contains("M 369 0 Q 383 -80 397 0 ")
+}
+
+test "a new route starts from nothing, and leaves the old one's link behind" {
+  set_time_limit(2m)
+  tab = start_driving()
+  drive_home(tab, meetings)
+  expect text_of(tab, ".final") == "700 of 700"
+  tab.click("Take a new route")
+  expect text_of(tab, ".total") == "Score 0" and text_of(tab, ".street text") == "Alder Street"
+  expect tab.address() == "/"
+}
