@@ -1,10 +1,15 @@
 // A game in which the player predicts when the rhythms in a waiting car will next strike together.
+import site
+import widgets/toasts
 import ./game
 import ./header { Header }
 import ./panel { Invitation, Panel }
 import ./scene/scene { Scene }
 import ./summary { Summary }
 import ./timeline { Timeline }
+
+// The built page works in any folder of a site.
+const config = site.Config { base: "./" }
 
 view Page() {
   <div class="page dark">
@@ -18,5 +23,6 @@ view Page() {
         if game.screen == :title { <Invitation/> } else { <Panel/> }
       }
     </main>
+    <toasts.ToastList/>
   </div>
 }

@@ -85,3 +85,12 @@ test "the preview waits while the tab is hidden" {
   wait(6s)
   expect tab.is_visible("Watch and listen")
 }
+
+test "a link that names no real route still starts a game" {
+  for number in ["", "0", "-3", "100000", "seven", "99999999999999999999999"] {
+    tab = open_tab("/?route={number}")
+    tab.click("Start driving")
+    expect tab.is_visible("Watch and listen")
+    tab.close()
+  }
+}

@@ -1,5 +1,6 @@
 // The state of the page, and the clock that drives it.
 import router
+import storage
 import ./demo
 import ./route { Route, last_route }
 import ./trip { Step, Trip, light_count }
@@ -14,6 +15,11 @@ pub var trip = Trip(linked_route() else random_route())
 var demo_stop = demo.start()
 
 pub live light = @trip.light()
+live best_total = storage.slot<Int?>("best-total", none)
+
+// What the best total was before the latest trip ended.
+pub var earlier_best: Int? = none
+
 pub live guesses = @trip.guesses()
 pub live total = @trip.total()
 
@@ -36,7 +42,14 @@ pub fn start() { @screen = :driving }
 
 // Leaves a light that has turned green, for the next one or for home.
 pub fn drive_on() {
-  if @guesses.size == light_count { @screen = :home } else { act(:drive_on) }
+  if @guesses.size == light_count { arrive_home() } else { act(:drive_on) }
+}
+
+fn arrive_home() {
+  final_total = @total
+  @earlier_best = @best_total.value
+  @best_total.change(best => best = max(best else 0, final_total))
+  @screen = :home
 }
 
 pub fn take_new_route() {

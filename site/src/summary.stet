@@ -1,11 +1,13 @@
 // The end of a trip, with each light's ribbons and score.
 import fields
+import icons { Icon }
 import extra/data_table
 import ./game
 import ./ribbon
 import ./round { preview_end, timeline_end }
 import ./route { Light }
 import ./score { Guess, grade }
+import ./share
 import ./trip { perfect_total }
 import ./words
 
@@ -46,9 +48,12 @@ pub view Summary() {
       <p class="final"><b>"{game.total}"</b> " of {perfect_total}"</p>
       <div class="standing">
         <h2 tabindex="-1" autofocus>"Home at last. {words.rank(game.total)}."</h2>
-        <p>"Route {game.trip.route}"</p>
+        <p>"Route {game.trip.route}. {words.record(game.total, game.earlier_best)}"</p>
       </div>
       <div class="row">
+        <button on.click={share.copy_result()}>
+          <Icon name={icons.share_2}/>"Challenge a friend"
+        </button>
         <button class="primary" on.click={game.take_new_route()}>"Take a new route"</button>
       </div>
     </div>

@@ -18,6 +18,11 @@ test "the summary has every light's wait, miss and points, and their total" {
   expect text_of(tab, ".final") == "470 of 700"
   expect tab.is_visible("Home at last. You've found the beat.")
 
+  tab.click("Challenge a friend")
+  copied = tab.copied() else panic("nothing was copied")
+  expect copied.starts_with("Wipers and Turn Signal, route 7\n🟡🟡🎯🔴🟢🟠🟢 470 of 700\nhttp")
+  expect copied.ends_with("/?route=7")
+
   // A row keeps its own picture when the table is sorted.
   tab.click(css("th button", text: "Points"))
   expect text_of(tab, ".scored") == "0 | 28 | 70 | 80 | 94 | 98 | 100"
@@ -33,7 +38,19 @@ test "a new route starts from nothing, and leaves the old one's link behind" {
   tab = start_driving()
   drive_home(tab, meetings)
   expect text_of(tab, ".final") == "700 of 700"
+  expect text_of(tab, ".standing p") == "Route 7. This was your first drive home."
+  expect tab.stored(:local, "best-total") == "700"
   tab.click("Take a new route")
   expect text_of(tab, ".total") == "Score 0" and text_of(tab, ".street text") == "Alder Street"
   expect tab.address() == "/"
+}
+
+test "a worse trip leaves the best total alone, even if another tab set it on the way" {
+  set_time_limit(2m)
+  tab = start_driving()
+  tab.store(:local, "best-total", "650")
+  drive_home(tab, [161, 161, 161, 161, 161, 161, 431])
+  expect text_of(tab, ".final") == "100 of 700"
+  expect text_of(tab, ".standing p") == "Route 7. Your best is 650."
+  expect tab.stored(:local, "best-total") == "650"
 }

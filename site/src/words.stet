@@ -1,6 +1,7 @@
 // The page's figures and sentences.
 import ./rhythm { ms_per_tick }
-import ./score { Guess }
+import ./score { Guess, grade }
+import ./trip { Trip, perfect_total }
 
 // A tick is a whole number of hundredths, so this is exact.
 pub fn seconds(ticks: Int) -> Text {
@@ -27,4 +28,16 @@ pub table rank(total: Int) -> Str {
   520..=619 => "You have a drummer's ear"
   400..=519 => "You've found the beat"
   else      => "It was a foggy night"
+}
+
+// A result to share. It has a dot for each light, and gives none of the meetings away.
+pub fn boast(trip: Trip) -> Text {
+  dots = trip.guesses().map(guess => grade(guess.points()).emoji).join("")
+  "Wipers and Turn Signal, route {trip.route}\n{dots} {trip.total()} of {perfect_total}"
+}
+
+// How a total stands beside the best from earlier trips, if there were any.
+pub fn record(total: Int, earlier_best: Int?) -> Text {
+  best = earlier_best else return "This was your first drive home."
+  if total > best { "That beats your best of {best}." } else { "Your best is {best}." }
 }

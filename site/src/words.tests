@@ -13,3 +13,7 @@ test "a verdict says which way the mark missed, and by what share of the wait" {
   expect verdict(Guess { round, mark: 360 })
     == "You called it to the tick, after a wait of 10.00 s."
 }
+
+expect record(470, none) == "This was your first drive home."
+expect record(470, 468) == "That beats your best of 468."
+expect record(470, 470) == "Your best is 470."
