@@ -5,14 +5,17 @@ import ./game
 import ./header { Header }
 import ./panel { Invitation, Panel }
 import ./scene/scene { Scene }
+import ./sound { Speaker, WebAudio }
 import ./summary { Summary }
 import ./timeline { Timeline }
 
 // The built page works in any folder of a site.
 const config = site.Config { base: "./" }
 
+with Speaker = WebAudio {}
+
 view Page() {
-  <div class="page dark">
+  <div class="page dark" on.click={sound.wake()} on.keydown={sound.wake()}>
     <Header/>
     <main class="car">
       if game.screen == :home {

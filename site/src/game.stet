@@ -1,8 +1,10 @@
 // The state of the page, and the clock that drives it.
 import router
 import storage
+import ./cue
 import ./demo
 import ./route { Route, last_route }
+import ./sound
 import ./trip { Step, Trip, light_count }
 
 // A hidden tab gets no frames, so a gap that's longer than this counts as a pause.
@@ -60,7 +62,11 @@ pub fn take_new_route() {
   if router.query("route") is not none { router.replace("?") }
 }
 
-pub fn act(step: Step) { @trip.apply(step) }
+pub fn act(step: Step) {
+  before = @trip.stop
+  @trip.apply(step)
+  for due in cue.between(before, @trip.stop) { sound.play(due) }
+}
 
 fn pass_time(ms: u16) {
   if @screen == :driving {

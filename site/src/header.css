@@ -4,6 +4,8 @@ h1 { flex: 1; margin: 0; font-family: var(--font-title); font-size: 1.65rem; fon
 h1 span { color: var(--part) }
 h1 i { color: var(--dim); font-weight: 400 }
 
+.tools { display: flex }
+
 .progress { display: flex; align-items: center; justify-content: space-between; gap: 1rem }
 .progress ol { display: flex; gap: 0.3rem; margin: 0; padding: 0; list-style: none }
 .progress li {

@@ -1,7 +1,9 @@
 // The bar along the top, which has the name of the game and the score so far.
+import icons { Icon }
 import ./game
 import ./route { Light }
 import ./score { grade }
+import ./sound
 
 pub view Header() {
   <header>
@@ -9,7 +11,16 @@ pub view Header() {
       <span class="wipers">"Wipers"</span> <i>" and "</i> <span class="signal">"Turn Signal"</span>
     </h1>
     if game.screen == :driving { <Progress/> }
+    <div class="tools"><SoundButton/></div>
   </header>
+}
+
+view SoundButton() {
+  live label = if sound.is_muted { "Turn the sound on" } else { "Turn the sound off" }
+
+  <button class="ghost icon" aria-label={@label} on.click={sound.toggle_mute()}>
+    <Icon name={if sound.is_muted { icons.volume_x } else { icons.volume_2 }}/>
+  </button>
 }
 
 view Progress() {
