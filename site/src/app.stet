@@ -3,6 +3,8 @@ import site
 import widgets/toasts
 import ./game
 import ./header { Header }
+import ./help { Help }
+import ./keys
 import ./panel { Invitation, Panel }
 import ./scene/scene { Scene }
 import ./sound { Speaker, WebAudio }
@@ -15,7 +17,14 @@ const config = site.Config { base: "./" }
 with Speaker = WebAudio {}
 
 view Page() {
-  <div class="page dark" on.click={sound.wake()} on.keydown={sound.wake()}>
+  <div
+    class="page dark"
+    on.click={sound.wake()}
+    on.keydown={
+      sound.wake()
+      keys.press(event)
+    }
+  >
     <Header/>
     <main class="car">
       if game.screen == :home {
@@ -26,6 +35,7 @@ view Page() {
         if game.screen == :title { <Invitation/> } else { <Panel/> }
       }
     </main>
+    if game.is_help_open { <Help/> }
     <toasts.ToastList/>
   </div>
 }

@@ -3,6 +3,7 @@ import router
 import storage
 import ./cue
 import ./demo
+import ./round { preview_end, timeline_end }
 import ./route { Route, last_route }
 import ./sound
 import ./trip { Step, Trip, light_count }
@@ -14,6 +15,7 @@ pub type Screen = title | driving | home
 
 pub var screen = Screen.title
 pub var trip = Trip(linked_route() else random_route())
+pub var is_help_open = false
 var demo_stop = demo.start()
 
 pub live light = @trip.light()
@@ -32,6 +34,9 @@ pub live phase = @stop.phase
 pub live is_locked = @stop.is_locked()
 pub live clock_ms = @stop.clock_ms
 pub live tick = @stop.tick()
+
+// Where the keys move the mark from, which is the middle of the fog until there is one.
+pub live cursor: Int = @stop.mark else (preview_end + timeline_end) / 2
 
 fn linked_route() -> Route? {
   number = try router.query("route")
@@ -68,6 +73,10 @@ pub fn act(step: Step) {
   for due in cue.between(before, @trip.stop) { sound.play(due) }
 }
 
+pub fn nudge_mark(ticks: Int) { act(:mark(@cursor + ticks)) }
+
+pub fn show_help(is_open: Bool) { @is_help_open = is_open }
+
 fn pass_time(ms: u16) {
   if @screen == :driving {
     act(:pass(ms))
@@ -79,7 +88,7 @@ fn pass_time(ms: u16) {
 }
 
 task keep_time {
-  run while @screen != :home and @phase != :marking
+  run while @screen != :home and @phase != :marking and not @is_help_open
 
   // Each frame's time is rounded, and not each gap, so that the rounding never adds up.
   var last_frame = (await Window.next_frame()).round()

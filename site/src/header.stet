@@ -11,7 +11,12 @@ pub view Header() {
       <span class="wipers">"Wipers"</span> <i>" and "</i> <span class="signal">"Turn Signal"</span>
     </h1>
     if game.screen == :driving { <Progress/> }
-    <div class="tools"><SoundButton/></div>
+    <div class="tools">
+      <SoundButton/>
+      <button class="ghost icon" aria-label="How to play" on.click={game.show_help(true)}>
+        <Icon name={icons.circle_question_mark}/>
+      </button>
+    </div>
   </header>
 }
 

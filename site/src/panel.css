@@ -16,7 +16,7 @@
 .points b { display: block; color: var(--grade); font-size: 2.4rem; line-height: 1 }
 
 .buttons { display: flex; flex: none; align-items: center; gap: 0.5rem }
-.buttons button { min-height: 2.75rem }
+.buttons button { min-width: 2.75rem; min-height: 2.75rem; touch-action: manipulation }
 .buttons .primary { min-width: 9rem; font-weight: 650 }
 
 @media (max-width: 50rem) {

@@ -59,6 +59,12 @@ view Buttons() {
       <button class="ghost" on.click={game.act(:watch_again)}>
         <Icon name={icons.rotate_ccw}/>"Watch again"
       </button>
+      <button class="icon" aria-label="A tick earlier" on.click={game.nudge_mark(-1)}>
+        <Icon name={icons.chevron_left}/>
+      </button>
+      <button class="icon" aria-label="A tick later" on.click={game.nudge_mark(1)}>
+        <Icon name={icons.chevron_right}/>
+      </button>
       <button class="primary" disabled={game.stop.mark is none} on.click={game.act(:lock_in)}>
         "Lock it in"
       </button>

@@ -116,8 +116,6 @@ view Axis() {
 view Marker() {
   var dragging_pointer: Int? = none
 
-  live slider_tick: Int = game.stop.mark else (preview_end + timeline_end) / 2
-
   fn mark_at(event: PointerEvent) {
     tick = (event.x / event.width * F64(timeline_end)).round()
     game.act(:mark(tick.to_int_clamped(0, timeline_end)))
@@ -146,7 +144,7 @@ view Marker() {
     aria-valuetext={if game.stop.mark is some(mark) { words.seconds(mark) } else { "not placed" }}
     min={preview_end + 1}
     max={timeline_end}
-    value={@slider_tick}
+    value={game.cursor}
     on.input={game.act(:mark(value))}
     on.keydown.enter.prevent={game.act(:lock_in)}
   />
