@@ -17,3 +17,8 @@
   .page { padding: 0 }
   .car { border-inline: none; border-radius: 0 }
 }
+
+/* On a phone that's held sideways, the timeline goes beside the picture. */
+@media (max-height: 32rem) and (min-width: 40rem) {
+  .car:has(:global(.scene)) { display: grid; grid-template-columns: 1fr 2fr; align-items: center }
+}

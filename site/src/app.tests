@@ -94,3 +94,16 @@ test "a link that names no real route still starts a game" {
     tab.close()
   }
 }
+
+test "a light fits a phone either way up, or a tablet, without scrolling" {
+  set_time_limit(2m)
+  tab = start_driving()
+  wait_for_fog()
+  tab.type("Your mark", "480")
+  for (width, height) in [(320, 640), (360, 640), (667, 375), (700, 900), (844, 390)] {
+    tab.resize(width, height)
+    button = tab.bounding_box("Lock it in")
+    expect button.y + button.height <= F64(height) and not tab.overflows_horizontally(css("html"))
+    expect tab.bounding_box("Watch again").x >= 12.0
+  }
+}

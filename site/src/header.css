@@ -1,4 +1,4 @@
-header { display: flex; flex-wrap: wrap; align-items: center; gap: 0 1.25rem; min-height: 3.75rem; padding-inline: 0.5rem }
+header { display: flex; align-items: center; gap: 1.25rem; min-height: 3.75rem; padding-inline: 0.5rem }
 
 h1 { flex: 1; margin: 0; font-family: var(--font-title); font-size: 1.65rem; font-weight: 600; white-space: nowrap }
 h1 span { color: var(--part) }
@@ -25,8 +25,17 @@ h1 i { color: var(--dim); font-weight: 400 }
 .total { margin: 0; color: var(--dim); white-space: nowrap }
 .total b { display: inline-block; min-width: 3ch; color: var(--ink); font-size: 1.15rem }
 
-@media (max-width: 50rem) {
-  header { padding-inline: 1rem }
-  h1 { font-size: 1.25rem; line-height: 3.25rem }
-  .progress { order: 1; width: 100%; padding-bottom: 0.6rem }
+@media (max-width: 50rem), (max-height: 32rem) {
+  header { min-height: 3rem }
+  h1 { font-size: 1.25rem }
+}
+
+/* There's only room for one row, so the score takes the place of the name. */
+@media (max-width: 44rem) {
+  header { gap: 0.5rem; padding-left: 1rem }
+  header:has(.progress) h1 { position: absolute; clip-path: inset(50%) }
+  .total span { display: none }
+  .progress { flex: 1; gap: 0.5rem }
+  .progress ol { gap: 2px }
+  .progress li { width: 1.55rem; height: 1.55rem; font-size: 0.65rem }
 }

@@ -42,6 +42,6 @@ view Progress() {
         </li>
       }
     </ol>
-    <p class="total">"Score " <b>"{game.total}"</b></p>
+    <p class="total"><span>"Score "</span><b>"{game.total}"</b></p>
   </div>
 }

@@ -19,10 +19,18 @@
 .buttons button { min-width: 2.75rem; min-height: 2.75rem; touch-action: manipulation }
 .buttons .primary { min-width: 9rem; font-weight: 650 }
 
-@media (max-width: 50rem) {
-  .panel { flex-direction: column; align-items: stretch; padding: 1rem }
-  .message { align-items: start; gap: 0.75rem; min-height: 7.5rem }
-  .message h2 { font-size: 1.2rem }
-  .buttons { flex-wrap: wrap; justify-content: center }
-  .buttons .primary { order: -1; width: 100% }
+@media (max-width: 40rem), (max-width: 50rem) and (orientation: portrait) {
+  .panel { flex-direction: column; align-items: stretch; gap: 0.5rem; padding: 0.75rem 1rem }
+  .message { align-items: start; gap: 0.5rem; min-height: 6.5rem }
+  .message h2 { font-size: 1.15rem }
+  .buttons { justify-content: end; gap: 0.35rem }
+  .buttons .ghost { margin-right: auto; padding-inline: 0.25rem }
+  .buttons .primary { min-width: min(7.5rem, 30vw) }
+}
+
+@media (max-width: 22rem) { .buttons .ghost :global(svg) { display: none } }
+
+@media (max-height: 32rem) {
+  .panel { grid-column: 1 / -1 }
+  .message h2 { font-size: 1.15rem }
 }

@@ -51,7 +51,8 @@ view Result(guess: Guess) {
   <Lines title={grade(guess.points()).headline}>{words.verdict(guess)}</Lines>
 }
 
-// No button appears in the spot that another has just left, where a late click would land on it.
+// The main button keeps its spot, and is disabled while the clock runs. So a double click, or a
+// late click on Skip, can't carry the player past their result.
 view Buttons() {
   match game.phase {
     :watching => <button class="primary" disabled>"Lock it in"</button>

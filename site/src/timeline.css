@@ -1,4 +1,4 @@
-.timeline { padding: 0.75rem 1.5rem 0 }
+.timeline { padding: 0.35rem 1.5rem 0 }
 
 .legend {
   display: flex;
@@ -22,7 +22,7 @@
 }
 .legend small { color: var(--dim); font-size: inherit; font-weight: 400 }
 
-.track { position: relative; height: 7.25rem; margin-top: 0.75rem }
+.track { position: relative; height: 7rem; margin-top: 1.4rem }
 .track svg { position: absolute; inset: 0; width: 100%; height: 100%; overflow: visible }
 .track line { vector-effect: non-scaling-stroke; stroke-linecap: round }
 .ground { stroke: #46516b }
@@ -93,9 +93,13 @@
 .axis span { position: absolute; top: 0.2rem; white-space: nowrap }
 .axis .covered { visibility: hidden }
 
-@media (max-width: 40rem) {
-  .timeline { padding-inline: 1rem }
-  .legend { gap: 0 0.75rem; font-size: 0.75rem }
-  .track { margin-top: 1.75rem }
+@media (max-width: 40rem), (max-height: 32rem) {
+  .timeline { padding: 0.5rem 1rem 0 }
+  .legend { gap: 0 0.6rem; font-size: min(0.75rem, 3vw) }
+  .track { height: 5.5rem; margin-top: 1.6rem }
   .strikes { stroke-width: 2 }
+  .bead { stroke-width: 8 }
+
+  /* The meeting's label is too wide here to fit between the axis's. */
+  .track:has(.meeting) + .axis { visibility: hidden }
 }

@@ -1,4 +1,4 @@
 .scene { position: relative; overflow: clip; aspect-ratio: 2.7; background: var(--night); user-select: none }
 
-@media (max-width: 50rem) { .scene { aspect-ratio: 1.9 } }
-@media (max-width: 32rem) { .scene { aspect-ratio: 1.35 } }
+@media (max-width: 56rem) { .scene { aspect-ratio: 2.1 } }
+@media (max-width: 32rem), (max-height: 32rem) { .scene { aspect-ratio: 1.45 } }
