@@ -52,7 +52,9 @@ test "a light goes from the preview, through the fog and the wait, to its score"
   expect tab.is_visible("Wait for it…")
   wait(0.5s)
   expect text_of(tab, ".points") == "80 points" and tab.is_visible("Not far off")
-  expect tab.has_text(css(".message"), "You were 0.65 s late, which is 10% of the 6.50 s wait.")
+  expect tab.is_visible(
+    "You were 0.65 s late, which is 10% of the 6.50 s wait. The gap closed by 0.15 s with each sweep."
+  )
 }
 
 test "watching again keeps the mark, which can be locked in once the fog is back" {

@@ -48,7 +48,9 @@ view Lines(title: Str, children: view()) {
 
 view Result(guess: Guess) {
   <p class="points" data-grade={grade(guess.points()).name}><b>"{guess.points()}"</b> " points"</p>
-  <Lines title={grade(guess.points()).headline}>{words.verdict(guess)}</Lines>
+  <Lines title={grade(guess.points()).headline}>
+    "{words.verdict(guess)} {words.lesson(guess.round)}"
+  </Lines>
 }
 
 // The main button keeps its spot, and is disabled while the clock runs. So a double click, or a

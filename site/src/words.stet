@@ -1,5 +1,6 @@
 // The page's figures and sentences.
-import ./rhythm { ms_per_tick }
+import ./rhythm { Rhythm, ms_per_tick }
+import ./round { Round, preview_end }
 import ./score { Guess, grade }
 import ./trip { Trip, perfect_total }
 
@@ -19,6 +20,24 @@ pub fn verdict(guess: Guess) -> Text {
   wait = seconds(guess.round.wait())
   if guess.miss() == 0 { return "You called it to the tick, after a wait of {wait}." }
   "You were {miss(guess)}, which is {guess.percent_off()}% of the {wait} wait."
+}
+
+// What there was to notice, so that the player can do better at the next light.
+pub fn lesson(round: Round) -> Text {
+  (wipers, signal) = (round.rhythms.wipers, round.rhythms.signal)
+  if round.rhythms.dog is some(dog) {
+    (sweeps, clicks) = (strikes_in_wait(round, wipers), strikes_in_wait(round, signal))
+    return "It took {sweeps} sweeps, {clicks} clicks and {strikes_in_wait(round, dog)} nods."
+  }
+
+  (slow, quick) = (max(wipers.period, signal.period), min(wipers.period, signal.period))
+  drift = min(slow % quick, quick - slow % quick)
+  cycle = if slow == wipers.period { "sweep" } else { "click" }
+  "The gap closed by {seconds(drift)} with each {cycle}."
+}
+
+fn strikes_in_wait(round: Round, rhythm: Rhythm) -> Int {
+  rhythm.strikes_until(round.meeting).count(tick => tick > preview_end)
 }
 
 // What a whole trip's total says about the driver. Marking the middle every time gets about 260.

@@ -1,3 +1,4 @@
+import ./rhythm { Period, Rhythms }
 import ./samples { pair_meeting_at }
 
 expect seconds(0) == "0.00 s"
@@ -17,3 +18,25 @@ test "a verdict says which way the mark missed, and by what share of the wait" {
 expect record(470, none) == "This was your first drive home."
 expect record(470, 468) == "That beats your best of 468."
 expect record(470, 470) == "Your best is 470."
+
+fn lesson_for(wipers: Period, signal: Period, dog: Period? = none) -> Text {
+  rhythms = Rhythms {
+    wipers: Rhythm.through(300, wipers),
+    signal: Rhythm.through(300, signal),
+    dog: dog.map(period => Rhythm.through(300, period)),
+  }
+
+  lesson(Round.from(rhythms) else panic("these meet before tick 300"))
+}
+
+test "a pair's lesson is its drift for each cycle of the slower one" {
+  expect lesson_for(36, 33) == "The gap closed by 0.15 s with each sweep."
+  expect lesson_for(28, 30) == "The gap closed by 0.10 s with each click."
+  expect lesson_for(38, 20) == "The gap closed by 0.10 s with each sweep."
+  expect lesson_for(20, 42) == "The gap closed by 0.10 s with each click."
+}
+
+test "a trio's lesson counts the strikes in the wait, but not one as the fog comes" {
+  // The wait is 140 ticks, which is exactly five of the wipers' periods.
+  expect lesson_for(28, 24, dog: 36) == "It took 5 sweeps, 6 clicks and 4 nods."
+}
