@@ -19,6 +19,7 @@ with Speaker = WebAudio {}
 view Page() {
   <div
     class="page dark"
+    role="presentation"
     on.click={sound.wake()}
     on.keydown={
       sound.wake()

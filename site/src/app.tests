@@ -109,3 +109,22 @@ test "a light fits a phone either way up, or a tablet, without scrolling" {
     expect tab.bounding_box("Watch again").x >= 12.0
   }
 }
+
+test "a double click neither skips the wait nor passes a light" {
+  tab = start_driving()
+  wait_for_fog()
+  tab.type("Your mark", "303")
+  tab.double_click("Lock it in")
+  expect tab.is_visible("Wait for it…")
+  tab.double_click("Skip the wait")
+  expect text_of(tab, ".points") == "80 points"
+  tab.double_click("Drive on")
+  expect text_of(tab, ".street text") == "Canal Road" and text_of(tab, ".total") == "Score 80"
+}
+
+test "the page stands up to random steps" {
+  set_time_limit(2m)
+  tab = start_driving()
+  wait_for_fog()
+  tab.run_random_steps(40)
+}

@@ -30,7 +30,7 @@ pub fn press(key: KeyEvent) {
     :nudge(ticks) => game.nudge_mark(ticks)
     :watch_again => game.act(:watch_again)
     :skip_wait => game.act(:skip_wait)
-    :toggle_mute => sound.toggle_mute()
+    :toggle_mute => if not key.repeat { sound.toggle_mute() }
     :help => game.show_help(true)
   }
 }

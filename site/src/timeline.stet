@@ -123,6 +123,7 @@ view Marker() {
 
   <div
     class="marker"
+    role="presentation"
     on.pointerdown={
       if event.button != 0 { return }
       @dragging_pointer = event.id

@@ -1,4 +1,4 @@
-import test_tabs { BrowserTab, css, wait }
+import test_tabs { BrowserTab, css, open_blank_tab, wait }
 import ./driver {
   attribute_of, lock_in_at, number_of, play_light, start_driving, text_of, wait_for_fog,
 }
@@ -80,4 +80,33 @@ test "a mark that's locked in during a drag stops following the pointer" {
   point_at_second(tab, 18.0)
   tab.pointer_up()
   expect tab.is_visible("Wait for it…") and text_of(tab, ".flag") == "You 12.00 s"
+}
+
+test "Enter locks in a mark that was placed with the pointer" {
+  tab = start_driving()
+  wait_for_fog()
+  point_at_second(tab, 12.0)
+  tab.pointer_down()
+  tab.pointer_up()
+  tab.press("enter")
+  expect tab.is_visible("Wait for it…")
+}
+
+test "a touch that's interrupted leaves its mark, and the next one moves it" {
+  tab = open_blank_tab()
+  tab.add_touch_screen()
+  tab.visit("/?route=7")
+  tab.set_frame_rate(10)
+  tab.tap("Start driving")
+  wait_for_fog()
+
+  width = tab.bounding_box(css(".track")).width
+  tab.finger_down(css(".track"), width * 0.5, 40.0)
+  tab.finger_move(css(".track"), width * 0.625, 40.0)
+  tab.cancel_touch()
+  point_at_second(tab, 20.0)
+  expect text_of(tab, ".flag") == "You 15.00 s"
+  tab.finger_down(css(".track"), width * 0.75, 40.0)
+  tab.finger_up()
+  expect text_of(tab, ".flag") == "You 18.00 s"
 }
