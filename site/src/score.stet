@@ -53,7 +53,6 @@ proof fn rounding_up_keeps_order(a: Int, b: Int, p: Int, c: Int, d: Int, q: Int)
   claim p <= q
 
   prove (p - 1) * b * d < 100 * a * d
-  prove 100 * c * b <= q * d * b
 }
 
 pub table Grade | headline: Str         | emoji: Str {
