@@ -12,7 +12,7 @@ pub table Light | street: Str     | hint: Str {
   alder         | "Alder Street"  | "The signal is a shade quicker than the wipers. Watch the gap between them change."
   canal         | "Canal Road"    | "The rates are closer now, and either one may be the quicker."
   foundry       | "Foundry Lane"  | "The signal clicks nearly twice to each sweep. Follow every second click."
-  kennel        | "Kennel Row"    | "The dog has woken up. From here on, when he nods, it takes all three."
+  kennel        | "Kennel Row"    | "The dog has woken up and is nodding along. Now it takes all three."
   harbor        | "Harbor Bridge" | "A downpour, and the dog has dozed off. The wipers run nearly twice as fast as the signal."
   market        | "Market Cross"  | "The dog is back. Two of the three may land together first, and that doesn't count."
   orchard       | "Orchard Hill"  | "The last light: three rhythms, and a signal that's nearly twice as fast as the wipers."

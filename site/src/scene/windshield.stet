@@ -4,7 +4,7 @@ import ../motion
 import ./layer { Layer }
 import ./rain { blade_end, blade_start, pivot_y }
 
-const drops = rain.scatter(170)
+live drops = rain.scatter(if game.light == :harbor { 380 } else { 170 })
 
 pub view Windshield() {
   live wipers = game.round.rhythms.wipers
@@ -16,7 +16,7 @@ pub view Windshield() {
       <stop offset="0.3" stop-color="#0a0d20" stop-opacity="0.35"/>
       <stop offset="1" stop-color="#dce8ff" stop-opacity="0.8"/>
     </radialGradient>
-    for i, drop in drops key i {
+    for i, drop in @drops key i {
       <ellipse
         class="drop"
         class.dry={not drop.is_wet(@progress)}
