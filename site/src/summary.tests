@@ -1,5 +1,5 @@
 import test_tabs { css }
-import ./driver { attribute_of, drive_home, meetings, start_driving, text_of }
+import ./driver { attribute_of, drive_home, meetings, play_light, start_driving, text_of }
 
 with test_tabs
 
@@ -17,6 +17,7 @@ test "the summary has every light's wait, miss and points, and their total" {
   expect text_of(tab, ".scored") == "80 | 70 | 100 | 0 | 94 | 28 | 98"
   expect text_of(tab, ".final") == "470 of 700"
   expect tab.is_visible("Home at last. You've found the beat.")
+  expect text_of(tab, ".standing p") == "Route 7. This was your first drive home."
 
   tab.click("Challenge a friend")
   copied = tab.copied() else panic("nothing was copied")
@@ -33,16 +34,20 @@ test "the summary has every light's wait, miss and points, and their total" {
   expect attribute_of(tab, "{row} .ribbon.dog", "d").contains("M 369 0 Q 383 -80 397 0 ")
 }
 
-test "a new route starts from nothing, and leaves the old one's link behind" {
+test "a better trip sets the best total, and a new route then starts from nothing" {
   set_time_limit(2m)
   tab = start_driving()
+  tab.store(:local, "best-total", "650")
   drive_home(tab, meetings)
   expect text_of(tab, ".final") == "700 of 700"
-  expect text_of(tab, ".standing p") == "Route 7. This was your first drive home."
+  expect text_of(tab, ".standing p") == "Route 7. That beats your best of 650."
   expect tab.stored(:local, "best-total") == "700"
   tab.click("Take a new route")
   expect text_of(tab, ".total") == "Score 0" and text_of(tab, ".street text") == "Alder Street"
   expect tab.address() == "/"
+  play_light(tab, 290)
+  expect text_of(tab, ".flag.meeting").starts_with("Together ")
+  expect text_of(tab, ".flag.meeting") != "Together 14.50 s"
 }
 
 test "a worse trip leaves the best total alone, even if another tab set it on the way" {

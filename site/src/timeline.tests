@@ -33,12 +33,31 @@ test "the result shows the meeting, the mark and the periods" {
   expect text_of(tab, ".legend li") == "Wipers every 1.95 s | Signal every 1.80 s"
 }
 
+// The time on the timeline at which something's left edge is drawn.
+fn second_at(tab: BrowserTab, selector: Str) -> F64 {
+  track = tab.bounding_box(css(".track"))
+  (tab.bounding_box(css(selector)).x - track.x) / track.width * 24.0
+}
+
+test "the axis is labeled in seconds, and the mist starts where the preview ends" {
+  tab = start_driving()
+  expect text_of(tab, ".axis span") == "0 s | 4 s | 8 s | 12 s | 16 s | 20 s | 24 s"
+  expect second_at(tab, ".axis span:nth-child(6)").is_near(20.0, 0.6)
+  expect second_at(tab, ".mist").is_near(8.0, 0.02)
+}
+
 test "the ribbons appear once the mark is in, and are traced at the pace of the wait" {
   tab = start_driving()
   wait_for_fog()
   expect tab.count(css(".ribbon")) == 0
   lock_in_at(tab, 303)
+
+  // The fog stopped the wipers 26 ticks into their 39, and the signal 14 into its 36.
+  expect number_of(tab, ".bead.wipers", "y1").is_near(-80.0, 0.01)
+  expect number_of(tab, ".bead.signal", "y1").is_near(-60.84, 0.01)
+
   wait(3s)
+  expect 10.8 <= second_at(tab, ".mist") <= 11.05 and 10.8 <= second_at(tab, ".playhead") <= 11.05
   expect 216.0 <= number_of(tab, "#so-far rect", "width") <= 220.0
   expect attribute_of(tab, ".ribbon.wipers", "d").contains("M 251 0 Q 270.5 -180 290 0 ")
   expect attribute_of(tab, ".ribbon.signal", "d").contains("M 254 0 Q 272 -128 290 0 ")
@@ -66,9 +85,7 @@ test "the mark follows a drag, stays in the fog, and is left where it's dropped"
   tab.pointer_up()
   point_at_second(tab, 20.0)
   expect text_of(tab, ".flag") == "You 18.00 s"
-
-  track = tab.bounding_box(css(".track"))
-  expect tab.bounding_box(css(".flag.mark")).x.is_near(track.x + track.width * 0.75, 1.0)
+  expect second_at(tab, ".flag.mark").is_near(18.0, 0.02)
 }
 
 test "a mark that's locked in during a drag stops following the pointer" {

@@ -67,10 +67,22 @@ test "the dog sleeps through three lights, and at the fourth his nod is part of 
   expect tab.is_visible("When will all three next strike together?")
   expect degrees_of(tab, ".head").is_near(-24.0 + 42.0 * 4.0 * 19.0 * 7.0 / 676.0, 0.01)
 
+  // His nose lands 0.35 seconds later, well ahead of the signal.
   lock_in_at(tab, 453)
+  wait(0.6s)
+  expect flash_of(tab, ".dog") > 0.5 and flash_of(tab, ".signal") == 0.0
+
   tab.click("Skip the wait")
   expect degrees_of(tab, ".head") == -24.0 and flash_of(tab, ".dog") == 1.0
   expect tab.is_visible("Dead on!") and tab.count(css(".ribbon")) == 3
+}
+
+test "the wipers leave a dry patch behind them, and most of the rain where it is" {
+  tab = start_driving()
+  wait_for_fog()
+
+  // There are 170 drops in all.
+  expect 100 < tab.count(css(".drop:not(.dry)")) < 155
 }
 
 test "the glass fogs over after the preview, shows the mark, and clears when it's locked in" {
