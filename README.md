@@ -26,8 +26,8 @@ These are proved, for every input:
 
 - **Each meeting is exact.** Periods and offsets are whole ticks. A round's meeting is a tick on
   which all of its rhythms strike, and there's no earlier one.
-- **A round is used only if its meeting is after the preview and within the timeline.** Any other
-  rhythms are refused, and all that do meet there are accepted.
+- **A round is used only if its meeting is after the preview and within the timeline.** Rhythms
+  are accepted if their first meeting falls there, and refused otherwise.
 - **An error is scored relative to the wait.** The miss is taken as a percentage of the wait and
   rounded up, and each 1% costs 2 of the light's 100 points, down to 0. Only an exact mark gets 100,
   and missing by a smaller share of the wait never scores less.
