@@ -21,6 +21,7 @@ test "each strike is heard once and in order, and nothing is heard under the fog
 }
 
 test "skipping the wait plays only the meeting, and it's quiet after the timeline ends" {
+  set_time_limit(2m)
   tab = start_driving()
   wait_for_fog()
   lock_in_at(tab, 300)

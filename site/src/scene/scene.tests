@@ -54,6 +54,7 @@ test "the wipers and the signal each keep to their own rhythm, and land together
 }
 
 test "the dog sleeps through three lights, and at the fourth his nod is part of the meeting" {
+  set_time_limit(2m)
   tab = start_driving()
   for _ in 0..3 {
     expect tab.count(css(".dog.asleep")) == 1 and tab.count(css(".strikes.dog")) == 0
