@@ -28,14 +28,20 @@ pub type Stop {
 
 pub fn Stop.new(round: Round) -> Stop {
   claim result.round == round and result.phase == :watching and result.mark is none
+  claim result.clock_ms == arrival_ms
 
   Stop { round }
 }
 
-pub fn Stop.is_locked(self) -> Bool { @phase is :playing_out | :revealed }
+pub fn Stop.is_locked(self) -> Bool {
+  claim result == (@phase != :watching and @phase != :marking)
+
+  @phase is :playing_out | :revealed
+}
 
 // The tick that the clock is in.
 pub fn Stop.tick(self) -> Int {
+  claim result * ms_per_tick <= @clock_ms < (result + 1) * ms_per_tick
   claim if not @is_locked() { result <= preview_end }
 
   @clock_ms.floor_div(ms_per_tick)
@@ -66,9 +72,11 @@ pub fn Stop.advance(edit self, ms: u16) {
 
 // Puts the mark at this tick, or as near to it as the fog allows.
 pub fn Stop.place_mark(edit self, tick: Int) {
-  claim @round == old @round and @phase == old @phase
+  claim @round == old @round and @phase == old @phase and @clock_ms == old @clock_ms
   claim if @phase != :marking { @mark == old @mark }
   claim if @phase == :marking and HiddenTick.of(tick) is some(wanted) { @mark == wanted }
+  claim if @phase == :marking and tick <= preview_end { @mark == preview_end + 1 }
+  claim if @phase == :marking and tick > timeline_end { @mark == timeline_end }
 
   if @phase == :marking { @mark = tick.clamp(preview_end + 1, timeline_end) }
 }
@@ -76,12 +84,14 @@ pub fn Stop.place_mark(edit self, tick: Int) {
 // Plays the preview again, and leaves the mark where it is.
 pub fn Stop.watch_again(edit self) {
   claim @round == old @round and @mark == old @mark and @is_locked() == old @is_locked()
+  claim if old @phase == :marking { @phase == :watching and @clock_ms == arrival_ms }
+  claim if old @phase != :marking { self == old self }
 
   if @phase == :marking { self = Stop { round: @round, mark: @mark } }
 }
 
 pub fn Stop.lock_in(edit self) {
-  claim @round == old @round and @mark == old @mark
+  claim @round == old @round and @mark == old @mark and @clock_ms == old @clock_ms
   claim @is_locked() == (old @is_locked() or (old @phase == :marking and @mark is not none))
 
   if @phase == :marking and @mark is not none { @phase = :playing_out }
@@ -90,6 +100,11 @@ pub fn Stop.lock_in(edit self) {
 // Jumps to the meeting, for a player who would rather not sit through the wait.
 pub fn Stop.skip_wait(edit self) {
   claim @round == old @round and @mark == old @mark and @is_locked() == old @is_locked()
+  claim if old @phase == :playing_out {
+    @phase == :revealed and @clock_ms == @round.meeting * ms_per_tick
+  }
+
+  claim if old @phase != :playing_out { self == old self }
 
   if @phase == :playing_out {
     @clock_ms = @round.meeting * ms_per_tick
