@@ -52,19 +52,46 @@ fn Periods.through(self, tick: Size) -> Rhythms {
   }
 }
 
+fn Periods.make_round_at(self, tick: Size) -> Bool { Round.from(@through(tick)) is not none }
+
+// The first periods of each light take over 250 ticks to come round, so if they're lined up at tick
+// 250, they haven't met before it.
+proof fn first_periods_make_a_round(light: Light) {
+  claim meetings_at(light).has(250)
+  claim periods_at(light)[0].make_round_at(250)
+
+  prove meetings_at(light)[250 - meetings_at(light)[0]] == 250
+  prove periods_at(light)[0].through(250).meet_at(250)
+}
+
 // Tries the light's candidates in an order that the route settles, and takes the first that makes a
 // round. Every candidate gets a turn, so this can't fail on one route and succeed on another.
 pub fn deal(route: Route, light: Light) -> Round {
+  claim never panics
+  claim (result.rhythms.dog is not none) == (light is :kennel | :market | :orchard)
+
+  // The tests go through all of these candidates, so what they find holds on every route.
+  claim any periods in periods_at(light) {
+    any tick in meetings_at(light) { result.rhythms == periods.through(tick) }
+  }
+
   var rng = random.stream(route, Int(light))
   var meetings = meetings_at(light), choices = periods_at(light)
   rng.shuffle(edit meetings)
   rng.shuffle(edit choices)
 
-  for meeting in meetings {
-    for periods in choices {
+  for i, meeting in meetings {
+    invariant every tick in meetings[..i] {
+      every tried in choices { not tried.make_round_at(tick) }
+    }
+
+    for j, periods in choices {
+      invariant every tried in choices[..j] { not tried.make_round_at(meeting) }
+
       if Round.from(periods.through(meeting)) is some(round) { return round }
     }
   }
 
+  proof first_periods_make_a_round(light)
   panic("no round can be made for {light.street}")
 }

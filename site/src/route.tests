@@ -63,3 +63,10 @@ test "a route always deals the same rounds, and other routes deal others" {
   meetings = Set.of(List.filled_by(40, i => deal(i + 1, :canal).meeting))
   expect meetings.size >= 30
 }
+
+// These were recorded from the game. If they change, so does every link that has been shared.
+test "the first and last routes deal the meetings that they always have" {
+  expect Light.all.map(light => Int(deal(1, light).meeting)) == [298, 374, 264, 400, 327, 401, 418]
+  expect Light.all.map(light => Int(deal(last_route, light).meeting))
+    == [256, 433, 238, 321, 334, 458, 293]
+}
