@@ -8,7 +8,7 @@ pub const arrival_ms = -longest_period * ms_per_tick
 pub const fog_ms = preview_end * ms_per_tick
 
 // A clock that has run this long has been forgotten about, and it stops.
-const last_ms = 24 * 60 * 60 * 1000
+pub const last_ms = 24 * 60 * 60 * 1000
 
 pub type Phase = watching | marking | playing_out | revealed
 

@@ -1,10 +1,13 @@
 // A drive home, through each of a route's lights in turn.
+import ./round { preview_end, timeline_end }
 import ./route { Light, Route, deal }
 import ./score { Guess, full_points }
-import ./stop { Stop }
+import ./stop { Stop, arrival_ms, fog_ms, last_ms }
 
 pub const light_count = Light.all.size
 pub const perfect_total = light_count * full_points
+
+pub type Total = Int where 0 <= it <= perfect_total
 
 pub type Trip {
   pub readonly route: Route,
@@ -13,30 +16,78 @@ pub type Trip {
   pub readonly stop: Stop,
 }
   claim @passed.size < light_count
+  // Each light has the round that the route deals, so a friend with the link gets the same ones.
+  claim @stop.round == deal(@route, Light.all[@passed.size])
+  claim every i, guess in @passed { guess.round == deal(@route, Light.all[i]) }
 
 pub fn Trip.new(route: Route) -> Trip {
-  claim result.route == route and result.guesses().is_empty()
+  claim result.route == route and result.guesses().is_empty() and result.total() == 0
+  claim result.light() == :alder and result.stop == Stop(deal(route, :alder))
 
   Trip { route, stop: Stop(deal(route, Light.all[0])) }
 }
 
 pub fn Trip.light(self) -> Light { Light.all[@passed.size] }
 
-pub fn Trip.is_at_last_light(self) -> Bool { @passed.size == light_count - 1 }
+pub fn Trip.is_at_last_light(self) -> Bool {
+  claim result == (@light() == :orchard)
+
+  @passed.size == light_count - 1
+}
 
 // The guesses that have been scored, in the order of their lights.
 pub fn Trip.guesses(self) -> List<Guess> {
   claim result.size <= light_count
+  claim result.size == Int(@light()) + if @stop.phase == :revealed { 1 } else { 0 }
+  claim if @stop.phase == :revealed { result.last() == @stop.guess() }
+  claim every i, guess in result { guess.round == deal(@route, Light.all[i]) }
 
   var guesses = @passed
   if @stop.guess() is some(guess) { guesses.push(guess) }
   guesses
 }
 
-pub fn Trip.total(self) -> Int { @guesses().sum(guess => Int(guess.points())) }
+pub fn Trip.total(self) -> Total {
+  claim result == @guesses().sum(guess => Int(guess.points()))
+  claim 0 <= result <= 100 * @guesses().size
+  claim never panics
+
+  // It takes seven exact marks to get 700.
+  spec is_all_exact = every guess in @guesses() { guess.mark == guess.round.meeting }
+  claim (result == 700) == (@guesses().size == 7 and is_all_exact)
+
+  @guesses().sum(guess => Int(guess.points()))
+}
 
 // What can happen during a trip. One that doesn't suit the moment is ignored.
 pub type Step = pass(ms: u16) | mark(tick: Int) | watch_again | lock_in | skip_wait | drive_on
+
+spec fn suits(step: Step, trip: Trip) -> Bool {
+  match step {
+    :pass(_) => true
+    :mark(_) | :watch_again => trip.stop.phase == :marking
+    :lock_in => trip.stop.phase == :marking and trip.stop.mark is not none
+    :skip_wait => trip.stop.phase == :playing_out
+    :drive_on => trip.stop.phase == :revealed and trip.light() != :orchard
+  }
+}
+
+// What a step that suits the moment does to the phase, the clock and the mark.
+spec fn was_taken(step: Step, was: Stop, now: Stop) -> Bool {
+  is_at_start = now.phase == :watching and now.clock_ms == arrival_ms
+  match step {
+    :pass(ms) => now.is_locked() == was.is_locked()
+      and now.mark == was.mark
+      and now.clock_ms == min(was.clock_ms + ms, if was.is_locked() { last_ms } else { fog_ms })
+    :mark(tick) =>
+      now.phase == :marking and now.mark == max(preview_end + 1, min(tick, timeline_end))
+    :watch_again => is_at_start and now.mark == was.mark
+    :lock_in => now.phase == :playing_out and now.clock_ms == fog_ms and now.mark == was.mark
+    :skip_wait =>
+      now.phase == :revealed and now.tick() == was.round.meeting and now.mark == was.mark
+    :drive_on => is_at_start and now.mark is none
+  }
+}
 
 pub fn Trip.apply(edit self, step: Step) {
   // A guess that has been scored is never changed, lost or scored a second time.
@@ -51,6 +102,23 @@ pub fn Trip.apply(edit self, step: Step) {
   claim if old @stop.is_locked() and step != :drive_on {
     @stop.is_locked() and @stop.mark == old @stop.mark
   }
+
+  // The total changes only as a result is revealed, and then by that light's points.
+  claim if old @stop.phase != :revealed and @stop.guess() is some(guess) {
+    @total() == old @total() + guess.points()
+  } else {
+    @total() == old @total()
+  }
+
+  // Driving on is the only way to another light. It goes to the next one, which starts afresh.
+  claim @route == old @route
+  claim if step == :drive_on and suits(step, old self) {
+    Int(@light()) == Int(old @light()) + 1 and @stop.round == deal(@route, @light())
+  } else {
+    @light() == old @light() and @stop.round == old @stop.round
+  }
+
+  claim if suits(step, old self) { was_taken(step, old @stop, @stop) } else { self == old self }
 
   match step {
     :pass(ms) => @stop.advance(ms)
