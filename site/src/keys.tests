@@ -1,5 +1,5 @@
-import test_tabs { role, wait }
-import ./driver { start_driving, text_of, wait_for_fog }
+import test_tabs { BrowserTab, css, open_tab, role, wait }
+import ./driver { drive_home, lock_in_at, meetings, start_driving, text_of, wait_for_fog }
 
 with test_tabs
 
@@ -53,4 +53,81 @@ test "the game waits while the help is open" {
   expect tab.is_visible("Watch and listen")
   wait(1s)
   expect tab.is_visible("Watch again")
+}
+
+// The moves don't cancel out, so if any of them gets through, the mark ends up somewhere else.
+fn press_playing_keys(tab: BrowserTab) {
+  for key in ["left", "right", "right", "shift+left", "shift+right", "shift+right", "s", "r"] {
+    tab.press(key)
+  }
+}
+
+test "no key plays the game behind the help, wherever in it the focus is" {
+  set_time_limit(2m)
+  tab = start_driving()
+  wait_for_fog()
+  tab.type("Your mark", "303")
+  tab.press("?")
+  press_playing_keys(tab)
+  tab.press("enter")
+  tab.click(css("dialog li:first-child"))
+  press_playing_keys(tab)
+  for _ in 0..3 {
+    tab.press("tab")
+    press_playing_keys(tab)
+  }
+
+  tab.press_in("Got it", "escape")
+  expect not tab.is_visible(role(:dialog))
+  expect text_of(tab, ".flag") == "You 15.15 s" and tab.is_visible("Watch again")
+
+  // The keys work again once it's closed.
+  for key in ["right", "enter"] { tab.press(key) }
+  expect text_of(tab, ".flag") == "You 15.20 s" and tab.is_visible("Wait for it…")
+}
+
+test "the help holds up the wait, and the Enter that closes it doesn't pass the result" {
+  tab = start_driving()
+  wait_for_fog()
+  lock_in_at(tab, 303)
+  tab.press("?")
+  press_playing_keys(tab)
+  wait(1m)
+  tab.press("escape")
+  expect tab.is_visible("Wait for it…")
+
+  for key in ["s", "?", "enter"] { tab.press(key) }
+  tab.press_in("Got it", "enter")
+  expect not tab.is_visible(role(:dialog)) and text_of(tab, ".points") == "80 points"
+}
+
+test "on the summary, only the keys for the sound and the help do anything" {
+  set_time_limit(2m)
+  tab = start_driving()
+  drive_home(tab, meetings)
+  summary = tab.screen()
+  expect summary.contains("This was your first drive home.")
+
+  press_playing_keys(tab)
+  for key in ["enter", "space", "escape"] { tab.press(key) }
+  wait(1m)
+  expect tab.screen() == summary and tab.stored(:local, "best-total") == "700"
+
+  tab.press("m")
+  expect tab.is_visible("Turn the sound on")
+  for key in ["m", "?"] { tab.press(key) }
+  expect tab.is_visible(role(:dialog))
+  press_playing_keys(tab)
+  tab.press("escape")
+  expect tab.screen() == summary
+}
+
+test "keys that are pressed on the title screen don't get the trip under way" {
+  tab = open_tab("/?route=7")
+  tab.set_frame_rate(10)
+  wait_for_fog()
+  press_playing_keys(tab)
+  tab.press("enter")
+  expect tab.is_visible("Watch and listen")
+  expect text_of(tab, ".flag") == "" and tab.count(css(".strikes line")) == 0
 }
