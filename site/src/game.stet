@@ -1,12 +1,13 @@
 // The state of the page, and the clock that drives it.
 import router
 import storage
+import ./best
 import ./cue
 import ./demo
 import ./round { preview_end, timeline_end }
 import ./route { Route, last_route }
 import ./sound
-import ./trip { Step, Trip, light_count }
+import ./trip { Step, Total, Trip, light_count }
 
 // A hidden tab gets no frames, so a gap that's longer than this counts as a pause.
 const longest_frame_ms = 250
@@ -19,10 +20,12 @@ pub var is_help_open = false
 var demo_stop = demo.start()
 
 pub live light = @trip.light()
-live best_total = storage.slot<Int?>("best-total", none)
+
+// Anything that's saved here and isn't a Total reads as none.
+live best_total = storage.slot<Total?>("best-total", none)
 
 // What the best total was before the latest trip ended.
-pub var earlier_best: Int? = none
+pub var earlier_best: Total? = none
 
 pub live guesses = @trip.guesses()
 pub live total = @trip.total()
@@ -54,8 +57,9 @@ pub fn drive_on() {
 
 fn arrive_home() {
   final_total = @total
-  @earlier_best = @best_total.value
-  @best_total.change(best => best = max(best else 0, final_total))
+
+  // `change` sees the newest best, even one from another tab that this one hasn't heard about.
+  @earlier_best = @best_total.change(saved => best.raise(edit saved, final_total))
   @screen = :home
 }
 

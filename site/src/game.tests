@@ -1,0 +1,57 @@
+import test_tabs { open_blank_tab }
+import ./driver { drive_home, lock_in_at, meetings, start_driving, text_of, wait_for_fog }
+
+with test_tabs
+
+// These miss every light but the last, and get 100 points.
+const poor_marks = [161, 161, 161, 161, 161, 161, 431]
+
+test "a saved best that no trip could have scored counts as none, and is replaced" {
+  set_time_limit(5m)
+  tab = open_blank_tab()
+  tab.store(:local, "best-total", each("701", "-1", `{"best":6`))
+  tab.visit("/?route=7")
+  tab.click("Start driving")
+  drive_home(tab, poor_marks)
+  expect text_of(tab, ".standing p") == "Route 7. This was your first drive home."
+  expect tab.stored(:local, "best-total") == "100"
+}
+
+test "a best that was saved while this tab was frozen is kept, and is the one that's shown" {
+  set_time_limit(2m)
+  tab = start_driving()
+  tab.store(:local, "best-total", "50")
+  tab.store(:local, "best-total", "700", is_heard: false)
+  drive_home(tab, poor_marks)
+  expect text_of(tab, ".standing p") == "Route 7. Your best is 700."
+  expect tab.stored(:local, "best-total") == "700"
+}
+
+test "of two tabs that reach the last light together, the second home can't lower the best" {
+  set_time_limit(4m)
+  (first, second) = (start_driving(), start_driving())
+  for tab in [first, second] { tab.set_frame_rate(5) }
+  for i in 0..7 {
+    wait_for_fog()
+    for (tab, mark) in [(first, meetings[i]), (second, poor_marks[i])] {
+      lock_in_at(tab, mark)
+      tab.click("Skip the wait")
+      if i < 6 { tab.click("Drive on") }
+    }
+  }
+
+  expect first.stored(:local, "best-total") is none
+  for tab in [first, second] { tab.click("Head home") }
+  expect text_of(first, ".standing p") == "Route 7. This was your first drive home."
+  expect text_of(second, ".standing p") == "Route 7. Your best is 700."
+  expect first.stored(:local, "best-total") == "700"
+}
+
+test "a trip still ends in its summary when the browser can't save the total" {
+  set_time_limit(2m)
+  tab = start_driving()
+  tab.store(:local, "best-total", "50")
+  tab.set_storage_full(true)
+  drive_home(tab, poor_marks)
+  expect text_of(tab, ".final") == "100 of 700" and tab.stored(:local, "best-total") == "50"
+}
