@@ -6,19 +6,19 @@ import ./cue
 import ./demo
 import ./round { preview_end, timeline_end }
 import ./route { Route, last_route }
+import ./session { Session }
 import ./sound
-import ./trip { Step, Total, Trip, light_count }
+import ./trip { Step, Total, Trip }
 
 // A hidden tab gets no frames, so a gap that's longer than this counts as a pause.
 const longest_frame_ms = 250
 
-pub type Screen = title | driving | home
-
-pub var screen = Screen.title
-pub var trip = Trip(linked_route() else random_route())
-pub var is_help_open = false
+var session = Session(linked_route() else random_route())
 var demo_stop = demo.start()
 
+pub live screen = @session.screen
+pub live is_help_open = @session.is_help_open
+pub live trip = @session.trip
 pub live light = @trip.light()
 
 // Anything that's saved here and isn't a Total reads as none.
@@ -48,24 +48,20 @@ fn linked_route() -> Route? {
 
 fn random_route() -> Route { 1 + Random.below(last_route) }
 
-pub fn start() { @screen = :driving }
+pub fn start() { @session.start() }
 
 // Leaves a light that has turned green, for the next one or for home.
 pub fn drive_on() {
-  if @guesses.size == light_count { arrive_home() } else { act(:drive_on) }
+  if @session.arrive_home() { save_best(@session.trip) } else { act(:drive_on) }
 }
 
-fn arrive_home() {
-  final_total = @total
-
+fn save_best(finished: Trip) {
   // `change` sees the newest best, even one from another tab that this one hasn't heard about.
-  @earlier_best = @best_total.change(saved => best.raise(edit saved, final_total))
-  @screen = :home
+  @earlier_best = @best_total.change(saved => best.raise(edit saved, finished.total()))
 }
 
 pub fn take_new_route() {
-  @trip = Trip(random_route())
-  @screen = :driving
+  @session.take_new_route(random_route())
 
   // Otherwise a reload would go back to the route in the link.
   if router.query("route") is not none { router.replace("?") }
@@ -73,13 +69,13 @@ pub fn take_new_route() {
 
 pub fn act(step: Step) {
   before = @trip.stop
-  @trip.apply(step)
+  @session.apply(step)
   for due in cue.between(before, @trip.stop) { sound.play(due) }
 }
 
 pub fn nudge_mark(ticks: Int) { act(:mark(@cursor + ticks)) }
 
-pub fn show_help(is_open: Bool) { @is_help_open = is_open }
+pub fn show_help(is_open: Bool) { @session.show_help(is_open) }
 
 fn pass_time(ms: u16) {
   if @screen == :driving {

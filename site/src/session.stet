@@ -1,0 +1,81 @@
+// A visit to the page: which screen is showing, and the trip that's behind it.
+import ./route { Route }
+import ./trip { Step, Trip, light_count }
+
+pub type Screen = title | driving | home
+
+// The page's handlers can only change a Session by the methods below, so they all keep its claims.
+pub type Session {
+  pub readonly screen: Screen = :title,
+  pub readonly trip: Trip,
+  pub readonly is_help_open: Bool = false,
+}
+  // The summary comes only after seven scored lights, and no trip begins behind the title screen.
+  claim if @screen == :home { @trip.guesses().size == 7 }
+  claim if @screen == :title { @trip == Trip(@trip.route) }
+  // A trip that's under way is never swapped for another, and never loses a guess or a point.
+  claim every method {
+    if old @screen == :driving { carries_on(old @trip, @trip) }
+  }
+
+spec fn carries_on(was: Trip, now: Trip) -> Bool {
+  now.route == was.route and now.guesses().starts_with(was.guesses()) and now.total() >= was.total()
+}
+
+pub fn Session.new(route: Route) -> Session {
+  claim result.screen == :title and result.trip.route == route and not result.is_help_open
+
+  Session { trip: Trip(route) }
+}
+
+pub fn Session.start(edit self) {
+  claim @trip == old @trip
+  claim @screen == if old @screen == :home { Screen.home } else { Screen.driving }
+
+  if @screen == :title { @screen = :driving }
+}
+
+// A claim can't call a method that edits, so this is `apply` in a form that it can call.
+fn after_step(take trip: Trip, step: Step) -> Trip {
+  trip.apply(step)
+  trip
+}
+
+// The trip stands still unless the player can see it.
+pub fn Session.apply(edit self, step: Step) {
+  claim @screen == old @screen and @is_help_open == old @is_help_open
+  claim if @screen != :driving or @is_help_open {
+    @trip == old @trip
+  } else {
+    @trip == after_step(old @trip, step)
+  }
+
+  if @screen == :driving and not @is_help_open { @trip.apply(step) }
+}
+
+// Goes to the summary if the last light has been scored. It returns true only once for each trip.
+pub fn Session.arrive_home(edit self) -> Bool {
+  claim @trip == old @trip
+  claim result == (old @screen == :driving and @trip.guesses().size == 7)
+  claim @screen == if result { Screen.home } else { old @screen }
+
+  if @screen != :driving or @trip.guesses().size < light_count { return false }
+  @screen = :home
+  true
+}
+
+pub fn Session.take_new_route(edit self, route: Route) {
+  claim if old @screen == :home {
+    @screen == :driving and @trip == Trip(route)
+  } else {
+    self == old self
+  }
+
+  if @screen == :home { self = Session { screen: :driving, trip: Trip(route) } }
+}
+
+pub fn Session.show_help(edit self, is_open: Bool) {
+  claim @is_help_open == is_open and @screen == old @screen and @trip == old @trip
+
+  @is_help_open = is_open
+}
