@@ -8,7 +8,9 @@ import ./round { preview_end, timeline_end }
 import ./route { Route, last_route }
 import ./session { Session }
 import ./sound
+import ./track { tracks_of }
 import ./trip { Step, Total, Trip }
+import ./words
 
 // A hidden tab gets no frames, so a gap that's longer than this counts as a pause.
 const longest_frame_ms = 250
@@ -18,7 +20,9 @@ var demo_stop = demo.start()
 
 pub live screen = @session.screen
 pub live is_help_open = @session.is_help_open
-pub live trip = @session.trip
+live trip = @session.trip
+pub live route_number = @trip.route
+pub live is_at_last_light = @trip.is_at_last_light()
 pub live light = @trip.light()
 
 // Anything that's saved here and isn't a Total reads as none.
@@ -30,9 +34,13 @@ pub var earlier_best: Total? = none
 pub live guesses = @trip.guesses()
 pub live total = @trip.total()
 
-// The stop that's being shown.
-pub live stop = if @screen == :title { @demo_stop } else { @trip.stop }
-pub live round = @stop.round
+// The stop that's being shown. It's private, as the trip is, so a view can only read a meeting from
+// a guess that has been scored.
+live stop = if @screen == :title { @demo_stop } else { @trip.stop }
+pub live rhythms = @stop.round.rhythms
+pub live tracks = tracks_of(@stop)
+pub live mark = @stop.mark
+pub live guess = @stop.guess()
 pub live phase = @stop.phase
 pub live is_locked = @stop.is_locked()
 pub live clock_ms = @stop.clock_ms
@@ -59,6 +67,8 @@ fn save_best(finished: Trip) {
   // `change` sees the newest best, even one from another tab that this one hasn't heard about.
   @earlier_best = @best_total.change(saved => best.raise(edit saved, finished.total()))
 }
+
+pub fn boast() -> Text { words.boast(@trip) }
 
 pub fn take_new_route() {
   @session.take_new_route(random_route())

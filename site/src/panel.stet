@@ -25,7 +25,7 @@ pub view Panel() {
 }
 
 view Message() {
-  live who = if game.round.rhythms.dog is none { "the two" } else { "all three" }
+  live who = if game.rhythms.dog is none { "the two" } else { "all three" }
 
   match game.phase {
     :watching => <Lines title="Watch and listen">{game.light.hint}</Lines>
@@ -35,7 +35,7 @@ view Message() {
     :playing_out => <Lines title="Wait for it…">
       "The light turns green when {@who} strike together."
     </Lines>
-    :revealed => if game.stop.guess() is some(guess) { <Result guess={guess}/> }
+    :revealed => if game.guess is some(guess) { <Result guess={guess}/> }
   }
 }
 
@@ -68,7 +68,7 @@ view Buttons() {
       <button class="icon" aria-label="A tick later" on.click={game.nudge_mark(1)}>
         <Icon name={icons.chevron_right}/>
       </button>
-      <button class="primary" disabled={game.stop.mark is none} on.click={game.act(:lock_in)}>
+      <button class="primary" disabled={game.mark is none} on.click={game.act(:lock_in)}>
         "Lock it in"
       </button>
     }
@@ -79,7 +79,7 @@ view Buttons() {
       <button class="primary" disabled>"Locked in"</button>
     }
     :revealed => <button class="primary" autofocus on.click={game.drive_on()}>
-      if game.trip.is_at_last_light() { "Head home" } else { "Drive on" }
+      if game.is_at_last_light { "Head home" } else { "Drive on" }
     </button>
   }
 }

@@ -2,13 +2,12 @@
 import browser
 import widgets/toasts
 import ./game
-import ./words
 
 pub action copy_result() {
   skip if running
 
-  link = "{window.location.origin}{window.location.pathname}?route={game.trip.route}"
-  if await Clipboard.write("{words.boast(game.trip)}\n{link}") {
+  link = "{window.location.origin}{window.location.pathname}?route={game.route_number}"
+  if await Clipboard.write("{game.boast()}\n{link}") {
     toasts.show("Copied, with a link to the same seven lights.", kind: :success)
   } else {
     toasts.show("This browser wouldn't copy it. The link is {link}", kind: :error, duration: 0s)

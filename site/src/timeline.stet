@@ -28,10 +28,10 @@ pub view Timeline() {
         <div class="mist" style.left="{percent_along(@fog_edge)}%"></div>
         <div class="playhead" style.left="{percent_along(@playhead)}%"></div>
       }
-      if game.screen == :driving and game.stop.mark is some(mark) {
+      if game.screen == :driving and game.mark is some(mark) {
         <Flag kind={:mark} tick={mark}/>
       }
-      if game.phase == :revealed { <Flag kind={:meeting} tick={game.round.meeting}/> }
+      if game.guess is some(guess) { <Flag kind={:meeting} tick={guess.round.meeting}/> }
       if game.phase == :marking { <Marker/> }
     </div>
     <Axis/>
@@ -40,19 +40,16 @@ pub view Timeline() {
 
 view Legend() {
   <ul class="legend">
-    for (part, rhythm) in game.round.rhythms.parts() key part {
-      <li class={part.name}>
-        {part.label}
-        // With the periods in hand, the game would be a sum.
-        if game.phase == :revealed { <small>" every {words.seconds(rhythm.period)}"</small> }
+    for track in game.tracks {
+      <li class={track.part.name}>
+        {track.part.label}
+        if track.period is some(period) { <small>" every {words.seconds(period)}"</small> }
       </li>
     }
   </ul>
 }
 
 view Drawing() {
-  live parts = game.round.rhythms.parts()
-
   <svg
     viewBox="0 {-sky} {timeline_end} {sky + underground}"
     preserveAspectRatio="none"
@@ -60,9 +57,9 @@ view Drawing() {
   >
     <clipPath id="so-far"><rect y={-sky} width={@playhead} height={sky + underground}/></clipPath>
     <line class="ground" x2={timeline_end}/>
-    for (part, rhythm) in @parts key part {
-      <Strikes part={part} rhythm={rhythm}/>
-      if game.is_locked { <Ribbon part={part} rhythm={rhythm}/> }
+    for track in game.tracks {
+      <Strikes part={track.part} ticks={track.strikes}/>
+      if track.ribbon is some(rhythm) { <Ribbon part={track.part} rhythm={rhythm}/> }
     }
   </svg>
 }
@@ -78,11 +75,9 @@ view Ribbon(part: Part, rhythm: Rhythm) {
   }
 }
 
-view Strikes(part: Part, rhythm: Rhythm) {
-  live ticks = rhythm.strikes_until(min(game.tick, timeline_end))
-
+view Strikes(part: Part, ticks: [Int]) {
   <g class="strikes {part.name}">
-    for tick in @ticks { <line x1={tick} x2={tick} y2={-height_of(part)}/> }
+    for tick in ticks { <line x1={tick} x2={tick} y2={-height_of(part)}/> }
   </g>
 }
 
@@ -104,7 +99,7 @@ view Axis() {
   <div class="axis" aria-hidden="true">
     for tick in 0..=timeline_end by label_spacing {
       along = percent_along(F64(tick))
-      is_covered = game.phase == :revealed and (tick - game.round.meeting).abs() < label_spacing
+      is_covered = game.guess is some(guess) and (tick - guess.round.meeting).abs() < label_spacing
       <span class.covered={is_covered} style.left="{along}%" style.translate="{-along}%">
         "{tick / ticks_per_second} s"
       </span>
@@ -134,7 +129,7 @@ view Marker() {
     on.pointercancel={if @dragging_pointer == event.id { @dragging_pointer = none }}
     on.click={Window.focus("mark")}
   >
-    if game.stop.mark is none { <p>"Mark the moment somewhere in here"</p> }
+    if game.mark is none { <p>"Mark the moment somewhere in here"</p> }
   </div>
   <input
     id="mark"
@@ -142,7 +137,7 @@ view Marker() {
     type="range"
     autofocus
     aria-label="Your mark"
-    aria-valuetext={if game.stop.mark is some(mark) { words.seconds(mark) } else { "not placed" }}
+    aria-valuetext={if game.mark is some(mark) { words.seconds(mark) } else { "not placed" }}
     min={preview_end + 1}
     max={timeline_end}
     value={game.cursor}

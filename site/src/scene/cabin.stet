@@ -58,7 +58,7 @@ view TurnSignal() {
       <stop offset="1" stop-opacity="0"/>
     </radialGradient>
     <path class="arrow" d={@arrow}/>
-    <g class="flash" opacity={motion.flash(game.round.rhythms.signal, game.clock_ms)}>
+    <g class="flash" opacity={motion.flash(game.rhythms.signal, game.clock_ms)}>
       <ellipse rx="130" ry="70" fill="url(#signal-glow)"/>
       <path class="arrow lit" d={@arrow}/>
     </g>

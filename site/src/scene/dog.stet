@@ -6,7 +6,7 @@ const nose_down_degrees = -24.0
 const nod_degrees = 42.0
 
 pub view Dog() {
-  live rhythm = game.round.rhythms.dog
+  live rhythm = game.rhythms.dog
   live lift = @rhythm.map(nodding => motion.lift(nodding, game.clock_ms)) else 0.0
   live flash = @rhythm.map(nodding => motion.flash(nodding, game.clock_ms)) else 0.0
 

@@ -5,7 +5,7 @@ import ./handwriting
 import ./layer { Layer }
 
 pub view Fog() {
-  live line = if game.stop.mark is some(mark) { words.seconds(mark) } else { "when?" }
+  live line = if game.mark is some(mark) { words.seconds(mark) } else { "when?" }
 
   <Layer class="fog" class.thick={game.phase == :marking}>
     <radialGradient id="breath" cy="0.4" r="0.7">

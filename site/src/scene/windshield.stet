@@ -7,7 +7,7 @@ import ./rain { blade_end, blade_start, pivot_y }
 live drops = rain.scatter(if game.light == :harbor { 380 } else { 170 })
 
 pub view Windshield() {
-  live wipers = game.round.rhythms.wipers
+  live wipers = game.rhythms.wipers
   live progress = motion.progress(@wipers, game.clock_ms)
   live degrees = rain.rest_degrees + rain.sweep_degrees * motion.lift(@wipers, game.clock_ms)
 
