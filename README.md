@@ -31,20 +31,50 @@ These are proved, for every input:
 - **An error is scored relative to the wait.** The miss is taken as a percentage of the wait and
   rounded up, and each 1% costs 2 of the light's 100 points, down to 0. Only an exact mark gets 100,
   and missing by a smaller share of the wait never scores less.
-- **There's no peeking.** The clock doesn't pass the end of the preview until a mark is locked in,
-  and there's no result before the clock reaches the meeting.
+- **Every route can be driven.** Dealing never panics, and the dog is awake at just the fourth,
+  sixth and seventh lights. Each light of a trip has the round that its route deals there.
+- **Each step does its job.** Time passing, marking, watching again, locking in, skipping the wait
+  and driving on each take effect when they suit the moment, and change nothing otherwise. Driving
+  on keeps the route, and starts the next light from the beginning, with no mark.
+- **There's no peeking.** Until a mark is locked in, the clock doesn't pass the end of the preview,
+  and the timeline's tracks have no later strike, no ribbon and no period. A strike's sound is due
+  only as the clock passes it. There's no result and no chime before the clock reaches the meeting.
 - **There's no changing your answer.** A mark that's locked in stays put. A light can't be left
-  before it's scored, and a guess that has been scored is never changed or lost.
+  before it's scored, and a guess that has been scored is never changed or lost during its trip.
+- **The total is the sum of the lights' points.** It starts at 0, and changes only as a result is
+  revealed, by that light's points. It's never over 700, which takes seven exact marks.
+- **The summary comes only after seven scored lights,** and heading home then does lead to it. A new
+  route can only be taken from there. No step is taken behind the title screen, help or summary.
+- **Counting a trip never lowers the best total,** which becomes the greater of the two. Every
+  handler saves it by way of `save_best`, and only for a trip with seven scored lights. The sound
+  switch is the only other way to write to the browser's storage.
+
+Where the proofs stop:
+
+- No claim says what a view draws, or that a button or a key asks for the right step. The views
+  can't read a meeting before it's scored, since game.stet keeps the stop and the trip private. But
+  they do get the rhythms, to move the wipers by, and could work a meeting out from those.
+- The short functions in game.stet are only tested: that they pass each due sound on, that none
+  replaces the whole session, and that `save_best` saves what `best.raise` leaves and nothing else.
+- The saved best is checked at run time, as it's read. Anything but a whole number from 0 to 700
+  counts as no best, and the next trip replaces it. A browser has no lock on its storage, so if two
+  tabs get home within a few milliseconds, the better total can be lost.
+- The claims in app.stet rest on Stet's experimental model of a page. Apart from dealing and adding
+  up the total, the code isn't proved never to panic.
 
 These are only tested:
 
-- Every light can deal a round, of the kind that its hint describes. Each round that can be dealt
-  has a wait of at least three seconds, shows each rhythm at least three times in the preview, and
-  has no earlier moment when everything lands within a tick.
-- A route's number always deals the same rounds, and the total is the sum of the lights' points.
+- Each light's rates are of the kind that its hint describes. Each round that can be dealt has a
+  wait of at least three seconds, shows each rhythm at least three times in the preview, and has no
+  earlier moment when everything lands within a tick.
+- Routes 1, 7 and 99999 still deal the meetings that they used to, as a shared link needs.
+- Before a mark is locked in, routes 1 and 99999 say the same words at all seven lights, and draw
+  and sound no strikes but the preview's.
 - What the page shows and plays: the wipers, the signal, the dog, the strikes and the ribbons follow
   the clock, and the figures, the summary and the shared result match answers worked out by hand.
-- Marking by mouse, touch and keys, pausing in a hidden tab or under the help, and fitting a phone.
+- Marking by mouse, touch and keys, pausing in a hidden tab, and fitting a phone.
+- The keys on the title screen, under the help and on the summary.
+- A saved best that's damaged, out of range or changed by another tab, and storage that's full.
 
 The tests check which sounds are asked for and in what order. Nobody has listened to them.
 
@@ -60,9 +90,9 @@ It's all in site/src.
 
 | Files | What they hold |
 |-|-|
-| rhythm, round, score, stop, trip | The rules and their claims, with no vars or views |
+| rhythm, round, score, stop, trip, session, best | The rules and their claims, with no vars or views |
 | route, demo | The seven lights and how each is dealt, and the title screen's round |
-| motion, ribbon, cue, words | What to draw, sound and say, as plain functions |
+| motion, ribbon, track, cue, words | What to draw, sound and say, as plain functions |
 | game, keys, sound, share | The page's state, its clock and its effects |
 | app, header, timeline, panel, summary, help, scene/ | The views |
 
