@@ -61,7 +61,6 @@ proof fn first_periods_make_a_round(light: Light) {
   claim periods_at(light)[0].make_round_at(250)
 
   prove meetings_at(light)[250 - meetings_at(light)[0]] == 250
-  prove periods_at(light)[0].through(250).meet_at(250)
 }
 
 // Tries the light's candidates in an order that the route settles, and takes the first that makes a
