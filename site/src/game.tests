@@ -1,5 +1,7 @@
 import test_tabs { open_blank_tab }
-import ./driver { drive_home, lock_in_at, meetings, start_driving, text_of, wait_for_fog }
+import ./driver {
+  drive_home, lock_in_at, meetings, play_light, start_driving, text_of, wait_for_fog,
+}
 
 with test_tabs
 
@@ -54,4 +56,14 @@ test "a trip still ends in its summary when the browser can't save the total" {
   tab.set_storage_full(true)
   drive_home(tab, poor_marks)
   expect text_of(tab, ".final") == "100 of 700" and tab.stored(:local, "best-total") == "50"
+}
+
+test "a trip counts toward the best even if the player never heads home" {
+  set_time_limit(2m)
+  tab = start_driving()
+  drive_home(tab, meetings[..6])
+  play_light(tab, meetings[6])
+  expect text_of(tab, ".total") == "Score 700"
+  tab.reload()
+  expect tab.stored(:local, "best-total") == "700"
 }
