@@ -8,6 +8,7 @@ import ./help { Help }
 import ./keys
 import ./panel { Invitation, Panel }
 import ./scene/scene { Scene }
+import ./session
 import ./sound { Speaker, WebAudio }
 import ./summary { Summary }
 import ./timeline { Timeline }
@@ -23,6 +24,9 @@ with Speaker = WebAudio {}
 claim before game.save_best(finished) { finished.guesses().size == 7 }
 claim before best.raise(_, total) { trip.Trip.total returned total }
 claim never uses Storage.set except [game.save_best, sound.toggle_mute]
+
+// No light is scored except by way of `act`, which counts the trip if that light was its last.
+claim never uses session.Session.apply except [game.act]
 
 view Page() {
   <div

@@ -78,6 +78,15 @@ pub fn take_new_route() {
 }
 
 pub fn act(step: Step) {
+  // A trip is counted once, by the step that scores its last light, since the page may close at any
+  // time after that.
+  claim save_best.calls.size
+    == if old @session.trip.guesses().size < 7 and @session.trip.guesses().size == 7 {
+      1
+    } else {
+      0
+    }
+
   before = @trip.stop
   @session.apply(step)
   for due in cue.between(before, @trip.stop) { sound.play(due) }
