@@ -1,7 +1,6 @@
 // A game in which the player predicts when the rhythms in a waiting car will next strike together.
 import site
 import widgets/toasts
-import ./best
 import ./game
 import ./header { Header }
 import ./help { Help }
@@ -12,17 +11,14 @@ import ./session
 import ./sound { Speaker, WebAudio }
 import ./summary { Summary }
 import ./timeline { Timeline }
-import ./trip
 
 // The built page works in any folder of a site.
 const config = site.Config { base: "./" }
 
 with Speaker = WebAudio {}
 
-// These cover every handler and task. Only a whole trip's total counts toward the best, and nothing
-// else writes to the browser's storage but the sound switch.
-claim before game.save_best(finished) { finished.guesses().size == 7 }
-claim before best.raise(_, total) { trip.Trip.total returned total }
+// These cover every handler and task. Nothing writes to the browser's storage but the counting of a
+// trip and the sound switch.
 claim never uses Storage.set except [game.save_best, sound.toggle_mute]
 
 // No light is scored except by way of `act`, which counts the trip if that light was its last.

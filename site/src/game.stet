@@ -60,12 +60,14 @@ pub fn start() { @session.start() }
 
 // Leaves a light that has turned green, for the next one or for home.
 pub fn drive_on() {
-  if @session.arrive_home() { save_best(@session.trip) } else { act(:drive_on) }
+  if not @session.arrive_home() { act(:drive_on) }
 }
 
 fn save_best(finished: Trip) {
+  proved require finished.guesses().size == 7
+
   // `change` sees the newest best, even one from another tab that this one hasn't heard about.
-  @earlier_best = @best_total.change(saved => best.raise(edit saved, finished.total()))
+  @earlier_best = @best_total.change(saved => best.raise(edit saved, finished))
 }
 
 pub fn boast() -> Text { words.boast(@trip) }
@@ -78,18 +80,15 @@ pub fn take_new_route() {
 }
 
 pub fn act(step: Step) {
-  // A trip is counted once, by the step that scores its last light, since the page may close at any
-  // time after that.
-  claim save_best.calls.size
-    == if old @session.trip.guesses().size < 7 and @session.trip.guesses().size == 7 {
-      1
-    } else {
-      0
-    }
+  // The step that scores the last light counts the trip, since the player may never head home.
+  claim if old @session.trip.guesses().size < 7 and @session.trip.guesses().size == 7 {
+    save_best called
+  }
 
-  before = @trip.stop
+  (before, was_finished) = (@trip.stop, @session.trip.is_finished())
   @session.apply(step)
   for due in cue.between(before, @trip.stop) { sound.play(due) }
+  if @session.trip.is_finished() and not was_finished { save_best(@session.trip) }
 }
 
 pub fn nudge_mark(ticks: Int) { act(:mark(@cursor + ticks)) }

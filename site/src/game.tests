@@ -1,4 +1,4 @@
-import test_tabs { open_blank_tab }
+import test_tabs { open_blank_tab, wait }
 import ./driver {
   drive_home, lock_in_at, meetings, play_light, start_driving, text_of, wait_for_fog,
 }
@@ -35,6 +35,7 @@ test "of two tabs that reach the last light together, the second home can't lowe
   for tab in [first, second] { tab.set_frame_rate(5) }
   for i in 0..7 {
     wait_for_fog()
+    expect first.stored(:local, "best-total") is none
     for (tab, mark) in [(first, meetings[i]), (second, poor_marks[i])] {
       lock_in_at(tab, mark)
       tab.click("Skip the wait")
@@ -42,7 +43,6 @@ test "of two tabs that reach the last light together, the second home can't lowe
     }
   }
 
-  expect first.stored(:local, "best-total") is none
   for tab in [first, second] { tab.click("Head home") }
   expect text_of(first, ".standing p") == "Route 7. This was your first drive home."
   expect text_of(second, ".standing p") == "Route 7. Your best is 700."
@@ -66,4 +66,18 @@ test "a trip counts toward the best even if the player never heads home" {
   expect text_of(tab, ".total") == "Score 700"
   tab.reload()
   expect tab.stored(:local, "best-total") == "700"
+}
+
+test "a trip whose last wait is sat through is counted as the light turns green, and only once" {
+  set_time_limit(2m)
+  tab = start_driving()
+  drive_home(tab, meetings[..6])
+  wait_for_fog()
+  lock_in_at(tab, meetings[6])
+  wait(13s)
+  expect tab.stored(:local, "best-total") is none
+  wait(2s)
+  expect tab.stored(:local, "best-total") == "700"
+  tab.click("Head home")
+  expect text_of(tab, ".standing p") == "Route 7. This was your first drive home."
 }

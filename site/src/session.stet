@@ -1,6 +1,6 @@
 // A visit to the page: which screen is showing, and the trip that's behind it.
 import ./route { Route }
-import ./trip { Step, Trip, light_count }
+import ./trip { Step, Trip }
 
 pub type Screen = title | driving | home
 
@@ -59,7 +59,7 @@ pub fn Session.arrive_home(edit self) -> Bool {
   claim result == (old @screen == :driving and @trip.guesses().size == 7)
   claim @screen == if result { Screen.home } else { old @screen }
 
-  if @screen != :driving or @trip.guesses().size < light_count { return false }
+  if @screen != :driving or not @trip.is_finished() { return false }
   @screen = :home
   true
 }

@@ -35,6 +35,12 @@ pub fn Trip.is_at_last_light(self) -> Bool {
   @passed.size == light_count - 1
 }
 
+pub fn Trip.is_finished(self) -> Bool {
+  claim result == (@guesses().size == 7)
+
+  @is_at_last_light() and @stop.phase == :revealed
+}
+
 // The guesses that have been scored, in the order of their lights.
 pub fn Trip.guesses(self) -> List<Guess> {
   claim result.size <= light_count
