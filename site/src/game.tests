@@ -81,3 +81,17 @@ test "a trip whose last wait is sat through is counted as the light turns green,
   tab.click("Head home")
   expect text_of(tab, ".standing p") == "Route 7. This was your first drive home."
 }
+
+test "a best outlasts a browser that's killed before it has written its latest saves" {
+  set_time_limit(4m)
+  tab = start_driving()
+  drive_home(tab, meetings)
+  wait(1s)
+
+  // This is what Chromium had left in its local storage, when it was killed after a trip.
+  tab.store(:local, "best-total", none, is_heard: false)
+  tab.reload()
+  tab.click("Start driving")
+  drive_home(tab, poor_marks)
+  expect text_of(tab, ".standing p") == "Route 7. Your best is 700."
+}
