@@ -82,16 +82,19 @@ test "a trip whose last wait is sat through is counted as the light turns green,
   expect text_of(tab, ".standing p") == "Route 7. This was your first drive home."
 }
 
-test "a best outlasts a browser that's killed before it has written its latest saves" {
-  set_time_limit(4m)
+test "a best outlasts whatever then happens to the local storage" {
+  set_time_limit(6m)
   tab = start_driving()
   drive_home(tab, meetings)
   wait(1s)
 
-  // This is what Chromium had left in its local storage, when it was killed after a trip.
-  tab.store(:local, "best-total", none, is_heard: false)
+  // A killed browser can undo the save, a tab that finishes at the same moment can write a lower
+  // total over it, and its text can be damaged.
+  left: Text? = each(none, "650", "7000")
+  tab.store(:local, "best-total", left, is_heard: false)
   tab.reload()
   tab.click("Start driving")
   drive_home(tab, poor_marks)
   expect text_of(tab, ".standing p") == "Route 7. Your best is 700."
+  expect tab.stored(:local, "best-total") == "700"
 }
