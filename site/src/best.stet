@@ -1,16 +1,20 @@
 // The best total, which the browser keeps from one visit to the next.
 import ./trip { Total, Trip }
 
-// Counts a whole trip's total toward the best, and returns what the best was before.
-pub fn raise(edit best: Total?, finished: Trip) -> Total? {
+// Counts a whole trip's total toward the best, and returns what the best was before. The saved best
+// may have been lost, so the totals of earlier trips count too.
+pub fn raise(edit best: Total?, earlier_totals: [Total], finished: Trip) -> Total? {
   proved require finished.guesses().size == 7
-  claim result == old best
-  claim best == finished.total() or best == old best
+  claim result == old best or (result is some(earlier) and earlier_totals.has(earlier))
+  claim best == finished.total() or best == result
 
   // The best never goes down, and no trip has scored more.
-  claim best is some(now) and now >= finished.total() and now >= (old best else 0)
+  claim if old best is some(was) { result is some(earlier) and earlier >= was }
+  claim every total in earlier_totals { result is some(earlier) and earlier >= total }
+  claim best is some(now) and now >= finished.total() and now >= (result else 0)
 
-  earlier = best
+  var earlier = best
+  if earlier_totals.max() is some(highest) { earlier = max(best else 0, highest) }
   best = max(earlier else 0, finished.total())
   earlier
 }

@@ -28,6 +28,10 @@ pub live light = @trip.light()
 // Anything that's saved here and isn't a Total reads as none.
 live best_total = storage.slot<Total?>("best-total", none)
 
+// A slot can lose a save to a crash, or to another tab's at the same moment. So each total is also
+// kept in `:unsent`, which outlasts a crash, under a key that no other total can write over.
+const total_prefix = "total/"
+
 // What the best total was before the latest trip ended.
 pub var earlier_best: Total? = none
 
@@ -67,8 +71,14 @@ fn save_best(finished: Trip) {
   proved require finished.guesses().size == 7
 
   // `change` sees the newest best, even one from another tab that this one hasn't heard about.
-  @earlier_best = @best_total.change(saved => best.raise(edit saved, finished))
+  earlier_totals = Storage.keys(:unsent).filter_map(key => total_named_by(key))
+  @earlier_best = @best_total.change(saved => best.raise(edit saved, earlier_totals, finished))
+
+  // If the storage is full, the slot has already said so.
+  _ = Storage.set(:unsent, "{total_prefix}{finished.total()}", "scored")
 }
+
+fn total_named_by(key: Str) -> Total? { Total.of(try key.strip_prefix(total_prefix)?.to_int()) }
 
 pub fn boast() -> Text { words.boast(@trip) }
 

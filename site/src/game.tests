@@ -11,8 +11,10 @@ const poor_marks = [161, 161, 161, 161, 161, 161, 431]
 test "a saved best that no trip could have scored counts as none, and is replaced" {
   set_time_limit(5m)
   tab = open_blank_tab()
-  tab.store(:local, "best-total", each("701", "-1", `{"best":6`))
+  damaged = each("701", "-1", `{"best":6`)
+  tab.store(:local, "best-total", damaged)
   tab.visit("/?route=7")
+  tab.store(:unsent, "total/{damaged}", "scored")
   tab.click("Start driving")
   drive_home(tab, poor_marks)
   expect text_of(tab, ".standing p") == "Route 7. This was your first drive home."
