@@ -23,6 +23,15 @@ test "a light can be played with the keyboard alone" {
   expect text_of(tab, ".street text") == "Canal Road"
 }
 
+test "the arrows and Enter lock in a mark after the sound switch has been clicked" {
+  tab = start_driving()
+  wait_for_fog()
+  tab.click("Turn the sound off")
+  for key in ["right", "enter"] { tab.press(key) }
+  expect tab.is_visible("Wait for it…") and text_of(tab, ".flag") == "You 16.05 s"
+  expect tab.is_visible("Turn the sound on")
+}
+
 test "a held arrow keeps moving the mark" {
   tab = start_driving()
   wait_for_fog()
