@@ -32,6 +32,19 @@ test "the arrows and Enter lock in a mark after the sound switch has been clicke
   expect tab.is_visible("Turn the sound on")
 }
 
+test "wherever the focus was, Enter locks in the mark that an arrow has just moved" {
+  set_time_limit(3m)
+  tab = start_driving()
+  wait_for_fog()
+  tab.type("Your mark", "300")
+
+  // A click on the picture takes the focus off the slider, and Tab then goes through each control.
+  tab.click(css(".scene"))
+  for _ in 0..each(0..=8) { tab.press("tab") }
+  for key in ["shift+left", "enter"] { tab.press(key) }
+  expect tab.is_visible("Wait for it…") and text_of(tab, ".flag") == "You 14.00 s"
+}
+
 test "a held arrow keeps moving the mark" {
   tab = start_driving()
   wait_for_fog()
