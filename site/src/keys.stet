@@ -3,6 +3,7 @@ import widgets/shortcuts { Command }
 import ./game
 import ./rhythm { ticks_per_second }
 import ./sound
+import ./timeline
 
 pub type Action = nudge(ticks: Int) | watch_again | skip_wait | toggle_mute | help
 
@@ -27,7 +28,10 @@ var listener = shortcuts.Listener()
 pub fn press(key: KeyEvent) {
   chosen = @listener.press(key, commands) else return
   match chosen {
-    :nudge(ticks) => game.nudge_mark(ticks)
+    :nudge(ticks) => {
+      game.nudge_mark(ticks)
+      timeline.focus_mark()
+    }
     :watch_again => game.act(:watch_again)
     :skip_wait => game.act(:skip_wait)
     :toggle_mute => if not key.repeat { sound.toggle_mute() }

@@ -107,6 +107,11 @@ view Axis() {
   </div>
 }
 
+// Gives the focus to the slider, where Enter locks the mark in.
+pub fn focus_mark() {
+  if game.phase == :marking { Window.focus("mark") }
+}
+
 // The pointer drags over the whole track. Keys and screen readers get a slider that isn't seen.
 view Marker() {
   var dragging_pointer: Int? = none
@@ -127,7 +132,7 @@ view Marker() {
     on.pointermove={if @dragging_pointer == event.id { mark_at(event) }}
     on.pointerup={if @dragging_pointer == event.id { @dragging_pointer = none }}
     on.pointercancel={if @dragging_pointer == event.id { @dragging_pointer = none }}
-    on.click={Window.focus("mark")}
+    on.click={focus_mark()}
   >
     if game.mark is none { <p>"Mark the moment somewhere in here"</p> }
   </div>
