@@ -23,10 +23,17 @@ pub fn between(before: Stop, after: Stop) -> List<Cue> {
     if cue is :strike(part) { has_just_struck(part, before, after) }
   }
 
+  // No rhythm goes unheard.
+  claim every running in after.round.rhythms.parts() {
+    every tick in before.tick() + 1..=min(after.tick(), timeline_end) {
+      if running.1.strikes_at(tick) { result.has(:strike(running.0)) }
+    }
+  }
+
   var cues = List<Cue>()
   for (part, rhythm) in after.round.rhythms.parts() {
-    latest = rhythm.strikes_until(min(after.tick(), timeline_end)).last() else continue
-    if latest > before.tick() { cues.push(:strike(part)) }
+    strikes = rhythm.strikes_until(min(after.tick(), timeline_end))
+    if strikes.any(tick => tick > before.tick()) { cues.push(:strike(part)) }
   }
 
   if after.phase != before.phase and after.phase == :marking { cues.push(:fog) }

@@ -50,6 +50,10 @@ pub table Part | label: Str {
 pub data Rhythms { wipers: Rhythm, signal: Rhythm, dog: Rhythm? = none }
 
 pub fn Rhythms.parts(self) -> List<(Part, Rhythm)> {
+  claim result.size == if @dog is none { 2 } else { 3 }
+  claim result[0] == (Part.wipers, @wipers) and result[1] == (Part.signal, @signal)
+  claim if @dog is some(dog) { result[2] == (Part.dog, dog) }
+
   var parts: List<(Part, Rhythm)> = [(Part.wipers, @wipers), (Part.signal, @signal)]
   if @dog is some(dog) { parts.push((Part.dog, dog)) }
   parts

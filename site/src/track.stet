@@ -5,8 +5,25 @@ import ./stop { Stop }
 
 pub data Track { key part: Part, strikes: List<Int>, ribbon: Rhythm?, period: Period? }
 
+// The track has all of this rhythm's strikes so far, and its ribbon and period once they're due.
+spec fn shows(track: Track, part: Part, rhythm: Rhythm, stop: Stop) -> Bool {
+  has_only_strikes = every tick in track.strikes { tick <= stop.tick() and rhythm.strikes_at(tick) }
+  has_every_strike = every tick in 0..=timeline_end {
+    if tick <= stop.tick() and rhythm.strikes_at(tick) { track.strikes.has(tick) }
+  }
+
+  track.part == part
+    and has_only_strikes
+    and has_every_strike
+    and (if stop.is_locked() { track.ribbon == rhythm } else { track.ribbon is none })
+    and (if stop.guess() is none { track.period is none } else { track.period == rhythm.period })
+}
+
 pub fn tracks_of(stop: Stop) -> List<Track> {
   claim result.size == stop.round.rhythms.parts().size
+  claim every i, running in stop.round.rhythms.parts() {
+    shows(result[i], running.0, running.1, stop)
+  }
 
   // Until a mark is locked in, there's nothing to see but the preview's strikes.
   claim every track in result {
@@ -21,13 +38,7 @@ pub fn tracks_of(stop: Stop) -> List<Track> {
 }
 
 fn track_of(part: Part, rhythm: Rhythm, stop: Stop) -> Track {
-  claim every tick in result.strikes { tick <= stop.tick() and rhythm.strikes_at(tick) }
-  claim every tick in 0..=timeline_end {
-    if tick <= stop.tick() and rhythm.strikes_at(tick) { result.strikes.has(tick) }
-  }
-
-  claim (result.ribbon is not none) == stop.is_locked()
-  claim (result.period is not none) == (stop.guess() is not none)
+  claim shows(result, part, rhythm, stop)
 
   Track {
     part,
