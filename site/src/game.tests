@@ -100,3 +100,21 @@ test "a best outlasts whatever then happens to the local storage" {
   expect text_of(tab, ".standing p") == "Route 7. Your best is 700."
   expect tab.stored(:local, "best-total") == "700"
 }
+
+test "the help, the sound switch and a hidden tab cost neither the trip nor the best" {
+  set_time_limit(3m)
+  tab = start_driving()
+  tab.set_frame_rate(5)
+  tab.store(:local, "best-total", "650")
+  for i, mark in poor_marks {
+    play_light(tab, mark)
+    for key in ["m", "?", "escape"] { tab.press(key) }
+    tab.hide()
+    wait(1m)
+    tab.show()
+    tab.click(if i < 6 { "Drive on" } else { "Head home" })
+  }
+
+  expect text_of(tab, ".final") == "100 of 700"
+  expect text_of(tab, ".standing p") == "Route 7. Your best is 650."
+}
