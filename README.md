@@ -8,7 +8,8 @@ dog, and pairs in which one rhythm runs nearly twice as fast.
 
 Click or drag on the timeline to mark it, or use the arrow keys and Enter. `?` lists the other keys.
 At the end, "Challenge a friend" copies your result, with a link that deals the same seven lights.
-The browser keeps your best total and whether the sound is on. A reload abandons the trip.
+The browser keeps your best total and whether the sound is on. A trip counts toward the best as soon
+as its seventh light is scored, and a reload before that abandons it.
 
 It's written in Stet, whose web pages are experimental. It has only been tried in Chromium.
 
@@ -16,6 +17,18 @@ It's written in Stet, whose web pages are experimental. It has only been tried i
     stet test           # runs the tests, many of which need Chromium
     stet prove          # proves the claims
     stet release        # writes the site to site/dist
+
+## Questions for the owner
+
+The brief doesn't settle these.
+
+- **Should a trip survive a reload?** Today its scored lights are lost without warning, and a phone
+  may reload a tab by itself. The page could save the route and the marks, and carry on from there.
+- **Should a route that has been seen before count toward the best?** Today a link deals the same
+  lights every time, so a player can note the meetings, reload and score 700. The page could count
+  only the first try at each route.
+- **Should a damaged link say so?** Today `?route=7.` quietly deals a random route, and a friend only
+  sees its number at the summary. The title screen could warn of that.
 
 ## The rules
 
@@ -39,26 +52,32 @@ These are proved, for every input:
 - **There's no peeking.** Until a mark is locked in, the clock doesn't pass the end of the preview,
   and the timeline's tracks have no later strike, no ribbon and no period. A strike's sound is due
   only as the clock passes it. There's no result and no chime before the clock reaches the meeting.
+- **Nothing is left out.** Each track has all of its own rhythm's strikes so far, then that rhythm's
+  ribbon, and with the result its period. Up to the end of the timeline, a rhythm's sound is due
+  whenever the clock passes one of its strikes.
 - **There's no changing your answer.** A mark that's locked in stays put. A light can't be left
   before it's scored, and a guess that has been scored is never changed or lost during its trip.
 - **The total is the sum of the lights' points.** It starts at 0, and changes only as a result is
   revealed, by that light's points. It's never over 700, which takes seven exact marks.
 - **The summary comes only after seven scored lights,** and heading home then does lead to it. A new
   route can only be taken from there. No step is taken behind the title screen, help or summary.
-- **Counting a trip never lowers the best total,** which becomes the greater of the two. Every
-  handler saves it by way of `save_best`, and only for a trip with seven scored lights. The sound
-  switch is the only other way to write to the browser's storage.
+- **Counting a trip never lowers the best total,** which becomes the greatest of the saved best, the
+  earlier totals that were found and this one. The step that scores the seventh light calls
+  `save_best`, and nothing calls it for a shorter trip. The sound switch is the page's only other
+  way to write to the browser's storage.
 
 Where the proofs stop:
 
 - No claim says what a view draws, or that a button or a key asks for the right step. The views
-  can't read a meeting before it's scored, since game.stet keeps the stop and the trip private. But
-  they do get the rhythms, to move the wipers by, and could work a meeting out from those.
+  can't read a meeting before it's scored, since game.stet keeps the stop and the trip private and
+  package.stet doesn't let them deal a round. But they do get the rhythms, to move the wipers by,
+  and could work a meeting out from those.
 - The short functions in game.stet are only tested: that they pass each due sound on, that none
-  replaces the whole session, and that `save_best` saves what `best.raise` leaves and nothing else.
+  replaces the whole session, that a trip is counted only once, and that `save_best` finds the
+  earlier totals and saves what it should. So is that the sound switch writes only its own setting.
 - The saved best is checked at run time, as it's read. Anything but a whole number from 0 to 700
-  counts as no best, and the next trip replaces it. A browser has no lock on its storage, so if two
-  tabs get home within a few milliseconds, the better total can be lost.
+  is ignored, and the next trip replaces it. A crash or another tab can undo that save, so each
+  total is also kept under a key of its own, in storage that Stet says outlasts a crash.
 - The claims in app.stet rest on Stet's experimental model of a page. Apart from dealing and adding
   up the total, the code isn't proved never to panic.
 
@@ -73,8 +92,8 @@ These are only tested:
 - What the page shows and plays: the wipers, the signal, the dog, the strikes and the ribbons follow
   the clock, and the figures, the summary and the shared result match answers worked out by hand.
 - Marking by mouse, touch and keys, pausing in a hidden tab, and fitting a phone.
-- The keys on the title screen, under the help and on the summary.
-- A saved best that's damaged, out of range or changed by another tab, and storage that's full.
+- The keys wherever the focus is, on the title screen, under the help and on the summary.
+- A saved best that's damaged, out of range, lost or changed by another tab, and storage that's full.
 
 The tests check which sounds are asked for and in what order. Nobody has listened to them.
 
