@@ -78,8 +78,8 @@ Where the proofs stop:
 - The saved best is checked at run time, as it's read. Anything but a whole number from 0 to 700
   is ignored, and the next trip replaces it. A crash or another tab can undo that save, so each
   total is also kept under a key of its own, in storage that Stet says outlasts a crash.
-- The claims in app.stet rest on Stet's experimental model of a page. Apart from dealing and adding
-  up the total, the code isn't proved never to panic.
+- The claims in app.stet and game.stet rest on Stet's experimental model of a page. Apart from
+  dealing and adding up the total, the code isn't proved never to panic.
 
 These are only tested:
 

@@ -4,7 +4,7 @@ stet 56 sha384:658c0ceddce032c2ec93ad0d6c2df790ca35b82e3f3ce2910de0543e517042ed5
 limits site
   may connect to self
 
-  // A view that could make a round of its own could read its meeting before the player has answered.
+  // A view that could make a round could read its meeting before the player has answered.
   only site/src/route, site/src/demo may use site/src/round.Round.from
   only site/src/trip may use site/src/route.deal
   only site/src/session may use site/src/trip.Trip.new

@@ -70,8 +70,9 @@ pub fn drive_on() {
 fn save_best(finished: Trip) {
   proved require finished.guesses().size == 7
 
-  // `change` sees the newest best, even one from another tab that this one hasn't heard about.
   earlier_totals = Storage.keys(:unsent).filter_map(key => total_named_by(key))
+
+  // `change` sees the newest best, even one from another tab that this one hasn't heard about.
   @earlier_best = @best_total.change(saved => best.raise(edit saved, earlier_totals, finished))
 
   // If the storage is full, the slot has already said so.
