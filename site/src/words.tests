@@ -1,4 +1,5 @@
 import ./rhythm { Period, Rhythms }
+import ./route { deal }
 import ./samples { pair_meeting_at }
 
 expect seconds(0) == "0.00 s"
@@ -34,6 +35,15 @@ test "a pair's lesson is its drift for each cycle of the slower one" {
   expect lesson_for(28, 30) == "The gap closed by 0.10 s with each click."
   expect lesson_for(38, 20) == "The gap closed by 0.10 s with each sweep."
   expect lesson_for(20, 42) == "The gap closed by 0.10 s with each click."
+}
+
+test "a pair's lesson gives the widest gap, if the gap went on widening under the fog" {
+  expect lesson(deal(7, :alder)) == "The gap closed by 0.15 s with each sweep."
+  expect lesson(deal(7, :canal))
+    == "The gap widened to 0.70 s, then closed by 0.10 s with each click."
+  expect lesson(deal(7, :foundry))
+    == "The gap widened to 0.60 s, then closed by 0.10 s with each sweep."
+  expect lesson(deal(7, :harbor)) == "The gap closed by 0.10 s with each click."
 }
 
 test "a trio's lesson counts the strikes in the wait, but not one as the fog comes" {
