@@ -1,4 +1,5 @@
 import ./round { preview_end }
+import ./words { lesson, seconds }
 
 // Every round that any route can be dealt at this light.
 fn all_rounds(light: Light) -> List<Round> {
@@ -34,6 +35,36 @@ test "a pair can't slip past each other without meeting" (light: Light) {
     if periods.dog is not none { continue }
     (slow, quick) = (max(periods.wipers, periods.signal), min(periods.wipers, periods.signal))
     expect min(slow - quick, (slow - 2 * quick).abs()) == slow.gcd(quick)
+  }
+}
+
+// The gaps as a player would measure them on the timeline, from the slower one's last strike in the
+// preview to the meeting.
+fn measure_gaps(slow: Rhythm, quick: Rhythm, meeting: Int) -> List<Int> {
+  strikes = slow.strikes_until(meeting)
+  seen = strikes.count(tick => tick <= preview_end)
+  strikes[seen - 1..].filter_map(tick => {
+    quick.strikes_until(meeting).map(other => (other - tick).abs()).min()
+  })
+}
+
+test "every pair's result says what its gap really did" {
+  for round in all_rounds(each(Light.alder, Light.canal, Light.foundry, Light.harbor)) {
+    (wipers, signal) = (round.rhythms.wipers, round.rhythms.signal)
+    (gaps, cycle) = if wipers.period > signal.period {
+      (measure_gaps(wipers, signal, round.meeting), "sweep")
+    } else {
+      (measure_gaps(signal, wipers, round.meeting), "click")
+    }
+
+    // Once the gap leaves its widest, it closes at one rate all the way to nothing.
+    widest = gaps.max() else panic("there are no gaps")
+    closing = gaps[(gaps.find_last_where(gap => gap == widest) else panic("it's one of them"))..]
+    rate = closing[0] - closing[1]
+    for i, gap in closing { expect gap == rate * (closing.size - 1 - i) }
+
+    widening = if widest > gaps[0] { "widened to {seconds(widest)}, then " } else { "" }
+    expect lesson(round) == "The gap {widening}closed by {seconds(rate)} with each {cycle}."
   }
 }
 
