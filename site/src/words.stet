@@ -30,10 +30,30 @@ pub fn lesson(round: Round) -> Text {
     return "It took {sweeps} sweeps, {clicks} clicks and {strikes_in_wait(round, dog)} nods."
   }
 
-  (slow, quick) = (max(wipers.period, signal.period), min(wipers.period, signal.period))
-  drift = min(slow % quick, quick - slow % quick)
-  cycle = if slow == wipers.period { "sweep" } else { "click" }
-  "The gap closed by {seconds(drift)} with each {cycle}."
+  (slow, quick, cycle) = if wipers.period >= signal.period {
+    (wipers, signal, "sweep")
+  } else {
+    (signal, wipers, "click")
+  }
+
+  drift = min(slow.period % quick.period, quick.period - slow.period % quick.period)
+  closing = "closed by {seconds(drift)} with each {cycle}."
+  widest = widened_gap(slow, quick, round.meeting) else return "The gap {closing}"
+  "The gap widened to {seconds(widest)}, then {closing}"
+}
+
+// The widest gap in the wait, if that's wider than at the slower one's last strike in the preview.
+fn widened_gap(slow: Rhythm, quick: Rhythm, meeting: Int) -> Int? {
+  last_seen = try slow.strikes_until(preview_end).last()
+  hidden = slow.strikes_until(meeting).filter(tick => tick > preview_end)
+  widest = try hidden.map(tick => gap_at(tick, quick)).max()
+  if widest > gap_at(last_seen, quick) { widest } else { none }
+}
+
+// The ticks to the rhythm's nearest strike, whether that's before or after.
+fn gap_at(tick: Int, rhythm: Rhythm) -> Int {
+  since_strike = (tick - rhythm.offset).floor_mod(rhythm.period)
+  min(since_strike, rhythm.period - since_strike)
 }
 
 fn strikes_in_wait(round: Round, rhythm: Rhythm) -> Int {

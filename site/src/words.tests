@@ -1,5 +1,5 @@
 import ./rhythm { Period, Rhythms }
-import ./route { deal }
+import ./route { Light, Route, deal }
 import ./samples { pair_meeting_at }
 
 expect seconds(0) == "0.00 s"
@@ -49,4 +49,11 @@ test "a pair's lesson gives the widest gap, if the gap went on widening under th
 test "a trio's lesson counts the strikes in the wait, but not one as the fog comes" {
   // The wait is 140 ticks, which is exactly five of the wipers' periods.
   expect lesson_for(28, 24, dog: 36) == "It took 5 sweeps, 6 clicks and 4 nods."
+}
+
+test "223 of the first 400 routes have a light where the gap widens" {
+  routes: List<Route> = List.filled_by(400, i => i + 1)
+  expect routes.count(route => {
+    Light.all.any(light => lesson(deal(route, light)).contains("widened"))
+  }) == 223
 }
