@@ -8,8 +8,7 @@ dog, and pairs in which one rhythm runs nearly twice as fast.
 
 Click or drag on the timeline to mark it, or use the arrow keys and Enter. `?` lists the other keys.
 At the end, "Challenge a friend" copies your result, with a link that deals the same seven lights.
-The browser keeps your best total and whether the sound is on. A trip counts toward the best as soon
-as its seventh light is scored, and a reload before that abandons it.
+The browser keeps your best total, your first try at each route and whether the sound is on.
 
 It's written in Stet, whose web pages are experimental. It has only been tried in Chromium.
 
@@ -18,17 +17,23 @@ It's written in Stet, whose web pages are experimental. It has only been tried i
     stet prove          # proves the claims
     stet release        # writes the site to site/dist
 
-## Questions for the owner
+## First tries, replays and links
 
-The brief doesn't settle these.
+- The browser at once remembers the first mark that's locked in at each light of each route, even by
+  a replay. Those marks are the route's *first try*, which is unfinished until it has counted toward
+  the best. It counts as its seventh light is scored.
+- A link to a route with an unfinished first try offers to carry it on. With no link, the page offers
+  the first try that last got a mark, if that's unfinished. "Carry on" goes to the result of the last
+  light that was locked in. "Take a new route" starts a random one, and erases nothing.
+- A trip becomes a *replay* when it locks in a mark at a light that already has a first mark, from
+  any tab. It's scored as usual, but never changes the best. Its summary and its shared result say so.
+- Saved marks that are damaged are ignored, and cost no other route its marks. With storage full, the
+  game can still be played to its summary.
+- If a link's `route` isn't a number from 1 to 99999, the title screen says so, and the page otherwise
+  acts as it does with no link.
 
-- **Should a trip survive a reload?** Today its scored lights are lost without warning, and a phone
-  may reload a tab by itself. The page could save the route and the marks, and carry on from there.
-- **Should a route that has been seen before count toward the best?** Today a link deals the same
-  lights every time, so a player can note the meetings, reload and score 700. The page could count
-  only the first try at each route.
-- **Should a damaged link say so?** Today `?route=7.` quietly deals a random route, and a friend only
-  sees its number at the summary. The title screen could warn of that.
+**The limit:** only this browser knows what you've driven. In another browser, or with storage
+cleared, every route is new. So is a route that was driven before the game kept first tries.
 
 ## The rules
 
