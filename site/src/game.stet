@@ -53,6 +53,8 @@ pub live tick = @stop.tick()
 // Where the keys move the mark from, which is the middle of the fog until there is one.
 pub live cursor: Int = @stop.mark else (preview_end + timeline_end) / 2
 
+pub live is_link_damaged = router.query("route") is not none and linked_route() is none
+
 fn linked_route() -> Route? {
   number = try router.query("route")
   Route.of(try number.to_int())

@@ -7,9 +7,12 @@ import ./words
 pub view Invitation() {
   <section class="panel">
     <div class="message">
-      <Lines title="Seven red lights between you and home">
-        "Watch the rhythms drift apart. When the glass fogs over, call the moment when they'll next land together."
-      </Lines>
+      <div>
+        if game.is_link_damaged { <p class="notice">"That link doesn't name a route."</p> }
+        <Lines title="Seven red lights between you and home">
+          "Watch the rhythms drift apart. When the glass fogs over, call the moment when they'll next land together."
+        </Lines>
+      </div>
     </div>
     <div class="buttons">
       <button class="primary" autofocus on.click={game.start()}>"Start driving"</button>
