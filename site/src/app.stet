@@ -5,6 +5,7 @@ import ./game
 import ./header { Header }
 import ./help { Help }
 import ./keys
+import ./logbook
 import ./panel { Invitation, Panel }
 import ./scene/scene { Scene }
 import ./session
@@ -17,9 +18,9 @@ const config = site.Config { base: "./" }
 
 with Speaker = WebAudio {}
 
-// These cover every handler and task. Nothing writes to the browser's storage but the counting of a
-// trip and the sound switch.
-claim never uses Storage.set except [game.save_best, sound.toggle_mute]
+// These cover every handler and task. Nothing writes to the browser's storage but the remembering
+// of first marks, the counting of a trip and the sound switch.
+claim never uses Storage.set except [logbook.add_marks, game.save_best, sound.toggle_mute]
 
 // No light is scored except by way of `act`, which counts the trip if that light was its last.
 claim never uses session.Session.apply except [game.act]

@@ -4,6 +4,7 @@ import storage
 import ./best
 import ./cue
 import ./demo
+import ./logbook
 import ./round { preview_end, timeline_end }
 import ./route { Route, last_route }
 import ./session { Session }
@@ -77,8 +78,10 @@ fn save_best(finished: Trip) {
   // `change` sees the newest best, even one from another tab that this one hasn't heard about.
   @earlier_best = @best_total.change(saved => best.raise(edit saved, earlier_totals, finished))
 
-  // If the storage is full, the slot has already said so.
-  _ = Storage.set(:unsent, "{total_prefix}{finished.total()}", "scored")
+  // If the storage is full, the slot has already said so, and the first try can count another day.
+  if Storage.set(:unsent, "{total_prefix}{finished.total()}", "scored") {
+    logbook.finish(finished.route)
+  }
 }
 
 fn total_named_by(key: Str) -> Total? { Total.of(try key.strip_prefix(total_prefix)?.to_int()) }
@@ -100,6 +103,7 @@ pub fn act(step: Step) {
 
   (before, was_finished) = (@trip.stop, @session.trip.is_finished())
   @session.apply(step)
+  if @trip.stop.is_locked() and not before.is_locked() { logbook.add_marks(@session.trip) }
   for due in cue.between(before, @trip.stop) { sound.play(due) }
   if @session.trip.is_finished() and not was_finished { save_best(@session.trip) }
 }

@@ -1,5 +1,5 @@
 // A drive home, through each of a route's lights in turn.
-import ./round { preview_end, timeline_end }
+import ./round { HiddenTick, preview_end, timeline_end }
 import ./route { Light, Route, deal }
 import ./score { Guess, full_points }
 import ./stop { Stop, arrival_ms, fog_ms, last_ms }
@@ -51,6 +51,17 @@ pub fn Trip.guesses(self) -> List<Guess> {
   var guesses = @passed
   if @stop.guess() is some(guess) { guesses.push(guess) }
   guesses
+}
+
+// The marks that have been locked in, including one whose wait is still playing out.
+pub fn Trip.marks(self) -> List<HiddenTick> {
+  claim result.size == Int(@light()) + if @stop.is_locked() { 1 } else { 0 }
+  claim every i, guess in @guesses() { result[i] == guess.mark }
+  claim if @stop.is_locked() { result.last() == @stop.mark }
+
+  var marks: List<HiddenTick> = @passed.map(guess => guess.mark)
+  if @stop.is_locked() and @stop.mark is some(mark) { marks.push(mark) }
+  marks
 }
 
 pub fn Trip.total(self) -> Total {

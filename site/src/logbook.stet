@@ -1,0 +1,31 @@
+// The first tries that the browser keeps. They're in `:unsent`, which outlasts a crash, and each
+// has a key of its own, so damage to one can't spoil another.
+import json
+import ./first_try { FirstTry }
+import ./route { Route }
+import ./trip { Trip }
+
+const prefix = "first-try/"
+
+// This asks the browser each time, since another tab may have added a mark. A try that's damaged
+// counts as none.
+pub fn first_try_at(route: Route) -> FirstTry {
+  saved = Storage.get(:unsent, "{prefix}{route}") else return FirstTry()
+  json.try_decode<FirstTry>(saved) else FirstTry()
+}
+
+pub fn add_marks(trip: Trip) {
+  var first_try = first_try_at(trip.route)
+  if first_try.fill_in(trip.marks()) { _ = save(trip.route, first_try) }
+}
+
+pub fn finish(route: Route) {
+  var first_try = first_try_at(route)
+  first_try.finish()
+  _ = save(route, first_try)
+}
+
+// Returns false if the storage is full, and the game then goes on without it.
+fn save(route: Route, first_try: FirstTry) -> Bool {
+  Storage.set(:unsent, "{prefix}{route}", json.encode(first_try))
+}
