@@ -2,8 +2,8 @@
 // every 39 ticks from tick 17, and a signal every 36 from tick 2. Those meet at tick 290.
 import test_tabs { BrowserTab, css, open_tab, wait }
 
-pub fn start_driving() -> BrowserTab {
-  tab = open_tab("/?route=7")
+pub fn start_driving(route: Int = 7) -> BrowserTab {
+  tab = open_tab("/?route={route}")
   tab.set_frame_rate(10)
   tab.click("Start driving")
   tab
@@ -36,6 +36,9 @@ pub fn number_of(tab: BrowserTab, selector: Str, name: Str) -> F64 {
 
 // The ticks at which route 7's rhythms meet.
 pub const meetings = [290, 417, 453, 453, 345, 397, 431]
+
+// These get 84, 86, 62, 62, 94, 96 and 76 points there, which make 560.
+pub const fair_marks = [300, 400, 400, 400, 340, 400, 400]
 
 pub fn drive_home(tab: BrowserTab, marks: [Int]) {
   tab.set_frame_rate(5)

@@ -34,7 +34,8 @@ live best_total = storage.slot<Total?>("best-total", none)
 const total_prefix = "total/"
 
 // What the best total was before the latest trip ended.
-pub var earlier_best: Total? = none
+var earlier_best: Total? = none
+pub live standing = words.standing(@trip, @earlier_best)
 
 pub live guesses = @trip.guesses()
 pub live total = @trip.total()
@@ -67,13 +68,32 @@ pub fn start() { @session.start() }
 
 // Leaves a light that has turned green, for the next one or for home.
 pub fn drive_on() {
-  if not @session.arrive_home() { act(:drive_on) }
+  if not @session.arrive_home() {
+    act(:drive_on)
+  } else if @trip.is_replay {
+    @best_total.read_again()
+    @earlier_best = best.so_far(@best_total.value, saved_totals())
+  }
+}
+
+fn record_marks() {
+  @session.compare_with(logbook.first_try_at(@trip.route).marks)
+  logbook.add_marks(@session.trip)
+}
+
+fn count_trip() {
+  proved require @session.trip.guesses().size == 7
+  claim if not @session.trip.is_replay { save_best called }
+
+  // Another tab that locked in at the same moment may have saved its mark over this one's.
+  record_marks()
+  if not @session.trip.is_replay { save_best(@session.trip) }
 }
 
 fn save_best(finished: Trip) {
-  proved require finished.guesses().size == 7
+  proved require finished.guesses().size == 7 and not finished.is_replay
 
-  earlier_totals = Storage.keys(:unsent).filter_map(key => total_named_by(key))
+  earlier_totals = saved_totals()
 
   // `change` sees the newest best, even one from another tab that this one hasn't heard about.
   @earlier_best = @best_total.change(saved => best.raise(edit saved, earlier_totals, finished))
@@ -83,6 +103,8 @@ fn save_best(finished: Trip) {
     logbook.finish(finished.route)
   }
 }
+
+fn saved_totals() -> List<Total> { Storage.keys(:unsent).filter_map(key => total_named_by(key)) }
 
 fn total_named_by(key: Str) -> Total? { Total.of(try key.strip_prefix(total_prefix)?.to_int()) }
 
@@ -98,14 +120,14 @@ pub fn take_new_route() {
 pub fn act(step: Step) {
   // The step that scores the last light counts the trip, since the player may never head home.
   claim if old @session.trip.guesses().size < 7 and @session.trip.guesses().size == 7 {
-    save_best called
+    @session.trip.is_replay or save_best called
   }
 
   (before, was_finished) = (@trip.stop, @session.trip.is_finished())
   @session.apply(step)
-  if @trip.stop.is_locked() and not before.is_locked() { logbook.add_marks(@session.trip) }
+  if @trip.stop.is_locked() and not before.is_locked() { record_marks() }
   for due in cue.between(before, @trip.stop) { sound.play(due) }
-  if @session.trip.is_finished() and not was_finished { save_best(@session.trip) }
+  if @session.trip.is_finished() and not was_finished { count_trip() }
 }
 
 pub fn nudge_mark(ticks: Int) { act(:mark(@cursor + ticks)) }

@@ -8,6 +8,8 @@ with test_tabs
 // These miss every light but the last, and get 100 points.
 const poor_marks = [161, 161, 161, 161, 161, 161, 431]
 
+const route_1_meetings = [298, 374, 264, 400, 327, 401, 418]
+
 test "a saved best that no trip could have scored counts as none, and is replaced" {
   set_time_limit(5m)
   tab = open_blank_tab()
@@ -33,12 +35,12 @@ test "a best that was saved while this tab was frozen is kept, and is the one th
 
 test "of two tabs that reach the last light together, the second home can't lower the best" {
   set_time_limit(4m)
-  (first, second) = (start_driving(), start_driving())
+  (first, second) = (start_driving(route: 1), start_driving())
   for tab in [first, second] { tab.set_frame_rate(5) }
   for i in 0..7 {
     wait_for_fog()
     expect first.stored(:local, "best-total") is none
-    for (tab, mark) in [(first, meetings[i]), (second, poor_marks[i])] {
+    for (tab, mark) in [(first, route_1_meetings[i]), (second, poor_marks[i])] {
       lock_in_at(tab, mark)
       tab.click("Skip the wait")
       if i < 6 { tab.click("Drive on") }
@@ -46,7 +48,7 @@ test "of two tabs that reach the last light together, the second home can't lowe
   }
 
   for tab in [first, second] { tab.click("Head home") }
-  expect text_of(first, ".standing p") == "Route 7. This was your first drive home."
+  expect text_of(first, ".standing p") == "Route 1. This was your first drive home."
   expect text_of(second, ".standing p") == "Route 7. Your best is 700."
   expect first.stored(:local, "best-total") == "700"
 }
@@ -86,15 +88,15 @@ test "a trip whose last wait is sat through is counted as the light turns green,
 
 test "a best outlasts whatever then happens to the local storage" {
   set_time_limit(6m)
-  tab = start_driving()
-  drive_home(tab, meetings)
+  tab = start_driving(route: 1)
+  drive_home(tab, route_1_meetings)
   wait(1s)
 
   // A killed browser can undo the save, a tab that finishes at the same moment can write a lower
   // total over it, and its text can be damaged.
   left: Text? = each(none, "650", "7000")
   tab.store(:local, "best-total", left, is_heard: false)
-  tab.reload()
+  tab.visit("/?route=7")
   tab.click("Start driving")
   drive_home(tab, poor_marks)
   expect text_of(tab, ".standing p") == "Route 7. Your best is 700."

@@ -1,4 +1,5 @@
 // A visit to the page: which screen is showing, and the trip that's behind it.
+import ./round { HiddenTick }
 import ./route { Route }
 import ./trip { Step, Trip }
 
@@ -14,12 +15,16 @@ pub type Session {
   claim if @screen == :home { @trip.guesses().size == 7 }
   claim if @screen == :title { @trip == Trip(@trip.route) }
   // A trip that's under way is never swapped for another, and never loses a guess or a point.
+  // Once it's a replay, it stays one.
   claim every method {
     if old @screen == :driving { carries_on(old @trip, @trip) }
   }
 
 spec fn carries_on(was: Trip, now: Trip) -> Bool {
-  now.route == was.route and now.guesses().starts_with(was.guesses()) and now.total() >= was.total()
+  now.route == was.route
+    and now.guesses().starts_with(was.guesses())
+    and now.total() >= was.total()
+    and (now.is_replay or not was.is_replay)
 }
 
 pub fn Session.new(route: Route) -> Session {
@@ -51,6 +56,10 @@ pub fn Session.apply(edit self, step: Step) {
   }
 
   if @screen == :driving and not @is_help_open { @trip.apply(step) }
+}
+
+pub fn Session.compare_with(edit self, first_marks: [HiddenTick]) {
+  if @screen == :driving { @trip.compare_with(first_marks) }
 }
 
 // Goes to the summary if the last light has been scored. It returns true only once for each trip.

@@ -48,7 +48,7 @@ pub view Summary() {
       <p class="final"><b>"{game.total}"</b> " of {perfect_total}"</p>
       <div class="standing">
         <h2 tabindex="-1" autofocus>"Home at last. {words.rank(game.total)}."</h2>
-        <p>"Route {game.route_number}. {words.record(game.total, game.earlier_best)}"</p>
+        <p>{game.standing}</p>
       </div>
       <div class="row">
         <button on.click={share.copy_result()}>

@@ -14,6 +14,8 @@ pub type Trip {
   // The guesses at the lights before this one.
   passed: List<Guess> = [],
   pub readonly stop: Stop,
+  // A replay has had a second go at a light, so it doesn't count toward the best.
+  pub readonly is_replay: Bool = false,
 }
   claim @passed.size < light_count
   // Each light has the round that the route deals, so a friend with the link gets the same ones.
@@ -23,6 +25,7 @@ pub type Trip {
 pub fn Trip.new(route: Route) -> Trip {
   claim result.route == route and result.guesses().is_empty() and result.total() == 0
   claim result.light() == :alder and result.stop == Stop(deal(route, :alder))
+  claim not result.is_replay
 
   Trip { route, stop: Stop(deal(route, Light.all[0])) }
 }
@@ -74,6 +77,19 @@ pub fn Trip.total(self) -> Total {
   claim (result == 700) == (@guesses().size == 7 and is_all_exact)
 
   @guesses().sum(guess => Int(guess.points()))
+}
+
+// Makes this a replay if the route has a first mark that isn't one of this trip's scored marks. So
+// as a mark is locked in, any first mark at that light makes it one, even on the same tick.
+pub fn Trip.compare_with(edit self, first_marks: [HiddenTick]) {
+  claim self == Trip { ..old self, is_replay: @is_replay }
+  spec guesses = old @guesses()
+  spec are_its_own = first_marks.size <= guesses.size
+    and every i, mark in first_marks { mark == guesses[i].mark }
+  claim @is_replay == (old @is_replay or not are_its_own)
+
+  scored: List<HiddenTick> = @guesses().map(guess => guess.mark)
+  if not scored.starts_with(first_marks) { @is_replay = true }
 }
 
 // What can happen during a trip. One that doesn't suit the moment is ignored.
@@ -128,7 +144,7 @@ pub fn Trip.apply(edit self, step: Step) {
   }
 
   // Driving on is the only way to another light. It goes to the next one, which starts afresh.
-  claim @route == old @route
+  claim @route == old @route and @is_replay == old @is_replay
   claim if step == :drive_on and suits(step, old self) {
     Int(@light()) == Int(old @light()) + 1 and @stop.round == deal(@route, @light())
   } else {

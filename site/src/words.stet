@@ -72,11 +72,18 @@ pub table rank(total: Int) -> Str {
 // A result to share. It has a dot for each light, and gives none of the meetings away.
 pub fn boast(trip: Trip) -> Text {
   dots = trip.guesses().map(guess => grade(guess.points()).emoji).join("")
-  "Wipers and Turn Signal, route {trip.route}\n{dots} {trip.total()} of {perfect_total}"
+  label = if trip.is_replay { " (replay)" } else { "" }
+  "Wipers and Turn Signal, route {trip.route}{label}\n{dots} {trip.total()} of {perfect_total}"
+}
+
+pub fn standing(trip: Trip, earlier_best: Int?) -> Text {
+  if not trip.is_replay { return "Route {trip.route}. {record(trip.total(), earlier_best)}" }
+  best = earlier_best else return "Route {trip.route}, a replay."
+  "Route {trip.route}, a replay. Your best is {best}."
 }
 
 // How a total stands beside the best from earlier trips, if there were any.
-pub fn record(total: Int, earlier_best: Int?) -> Text {
+fn record(total: Int, earlier_best: Int?) -> Text {
   best = earlier_best else return "This was your first drive home."
   if total > best { "That beats your best of {best}." } else { "Your best is {best}." }
 }

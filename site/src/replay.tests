@@ -1,0 +1,80 @@
+// Only a first try counts toward the best.
+import test_tabs { BrowserTab }
+import ./driver {
+  drive_home, fair_marks, lock_in_at, meetings, play_light, start_driving, text_of, wait_for_fog,
+}
+
+with test_tabs
+
+fn has_no_best(tab: BrowserTab) -> Bool {
+  tab.stored(:local, "best-total") is none
+    and not tab.stored_keys(:unsent).any(key => key.starts_with("total/"))
+}
+
+test "a route that has been driven is scored as usual, but can't change the best" {
+  set_time_limit(4m)
+  tab = start_driving()
+  drive_home(tab, fair_marks)
+  tab.reload()
+  tab.click("Start driving")
+  drive_home(tab, meetings)
+  expect text_of(tab, ".final") == "700 of 700"
+  expect text_of(tab, ".standing p") == "Route 7, a replay. Your best is 560."
+  tab.click("Challenge a friend")
+  copied = tab.copied() else panic("nothing was copied")
+  expect copied.starts_with("Wipers and Turn Signal, route 7 (replay)\n🎯🎯🎯🎯🎯🎯🎯 700 of 700\n")
+  expect tab.stored(:local, "best-total") == "560" and tab.stored(:unsent, "total/700") is none
+
+  // The next route is a first try again.
+  tab.click("Take a new route")
+  drive_home(tab, fair_marks)
+  expect not text_of(tab, ".standing p").contains("replay")
+}
+
+test "a mark that a closed tab locked in makes a replay of the trip in another" {
+  set_time_limit(2m)
+  (first, second) = (start_driving(), start_driving())
+  wait_for_fog()
+  lock_in_at(first, 300)
+  first.close()
+  drive_home(second, meetings)
+  expect text_of(second, ".final") == "700 of 700"
+  expect text_of(second, ".standing p") == "Route 7, a replay." and has_no_best(second)
+}
+
+test "a trip that was first at six lights is a replay if it's second at the last" {
+  set_time_limit(3m)
+  (first, second) = (start_driving(), start_driving())
+  second.set_frame_rate(5)
+  drive_home(first, meetings[..6])
+  drive_home(second, meetings)
+  lock_in_at(first, meetings[6])
+  for label in ["Skip the wait", "Head home"] { first.click(label) }
+  expect text_of(first, ".standing p") == "Route 7, a replay." and has_no_best(first)
+}
+
+test "a trip whose last mark lost a race with another tab's is a replay" {
+  set_time_limit(2m)
+  tab = start_driving()
+  drive_home(tab, meetings[..6])
+  wait_for_fog()
+  lock_in_at(tab, meetings[6])
+  winner = `{"marks":[290,417,453,453,345,397,400],"is_finished":false}`
+  tab.store(:unsent, "first-try/7", winner, is_heard: false)
+  tab.click("Skip the wait")
+  expect has_no_best(tab) and tab.stored(:unsent, "first-try/7") == winner
+}
+
+test "a replay's summary has the newest best, wherever that's kept" {
+  set_time_limit(4m)
+  tab = start_driving()
+  tab.store(:unsent, "first-try/7", `{"marks":[300],"is_finished":false}`)
+  drive_home(tab, meetings[..6])
+  play_light(tab, meetings[6])
+  (in_slot, in_key) = each((450, 300), (300, 450))
+  tab.store(:local, "best-total", "{in_slot}", is_heard: false)
+  tab.store(:unsent, "total/{in_key}", "scored", is_heard: false)
+  tab.click("Head home")
+  expect text_of(tab, ".standing p") == "Route 7, a replay. Your best is 450."
+  expect tab.stored(:local, "best-total") == "{in_slot}"
+}
