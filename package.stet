@@ -8,6 +8,7 @@ limits site
   only site/src/route, site/src/demo may use site/src/round.Round.from
   only site/src/trip may use site/src/route.deal
   only site/src/session may use site/src/trip.Trip.new
+  only site/src/session may use site/src/trip.Trip.resumed
   only site/src/game may use site/src/session.Session.new
 
 ui site/

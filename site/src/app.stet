@@ -22,8 +22,9 @@ with Speaker = WebAudio {}
 // of first marks, the counting of a trip and the sound switch.
 claim never uses Storage.set except [logbook.add_marks, game.save_best, sound.toggle_mute]
 
-// No light is scored except by way of `act`, which counts the trip if that light was its last.
+// No light is scored except by way of `act` or `carry_on`, which count the trip at its last light.
 claim never uses session.Session.apply except [game.act]
+claim never uses session.Session.carry_on except [game.carry_on]
 
 view Page() {
   <div

@@ -20,6 +20,8 @@ pub fn FirstTry.new() -> FirstTry {
   FirstTry { marks: [], is_finished: false }
 }
 
+pub fn FirstTry.is_under_way(self) -> Bool { not @marks.is_empty() and not @is_finished }
+
 // Takes a trip's marks at the lights that have none yet, and returns whether there were any. There
 // can be several, if the browser couldn't save the earlier ones.
 pub fn FirstTry.fill_in(edit self, locked: [HiddenTick]) -> Bool {

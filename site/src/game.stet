@@ -5,6 +5,7 @@ import ./best
 import ./cue
 import ./demo
 import ./logbook
+import ./offer { Offer, offer_for }
 import ./round { preview_end, timeline_end }
 import ./route { Route, last_route }
 import ./session { Session }
@@ -57,6 +58,17 @@ pub live cursor: Int = @stop.mark else (preview_end + timeline_end) / 2
 
 pub live is_link_damaged = router.query("route") is not none and linked_route() is none
 
+pub var offer = find_offer()
+
+// Another tab may add a mark while the title screen is up, and so may the recovery from a crash.
+live other_tabs = storage.watch(logbook.prefix, on.outside_change: @offer = find_offer())
+
+fn find_offer() -> Offer {
+  linked = linked_route()
+  route = linked else logbook.latest_route() else return :start
+  offer_for(route, logbook.first_try_at(route), linked is not none)
+}
+
 fn linked_route() -> Route? {
   number = try router.query("route")
   Route.of(try number.to_int())
@@ -65,6 +77,15 @@ fn linked_route() -> Route? {
 fn random_route() -> Route { 1 + Random.below(last_route) }
 
 pub fn start() { @session.start() }
+
+pub fn carry_on(route: Route) {
+  // A tab that was frozen may have missed the news that this try is over.
+  if not @session.carry_on(route, logbook.first_try_at(route)) {
+    @offer = find_offer()
+  } else if @session.trip.is_finished() {
+    count_trip()
+  }
+}
 
 // Leaves a light that has turned green, for the next one or for home.
 pub fn drive_on() {

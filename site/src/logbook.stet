@@ -5,7 +5,8 @@ import ./first_try { FirstTry }
 import ./route { Route }
 import ./trip { Trip }
 
-const prefix = "first-try/"
+pub const prefix = "first-try/"
+const latest_key = "{prefix}latest"
 
 // This asks the browser each time, since another tab may have added a mark. A try that's damaged
 // counts as none.
@@ -14,9 +15,14 @@ pub fn first_try_at(route: Route) -> FirstTry {
   json.try_decode<FirstTry>(saved) else FirstTry()
 }
 
+// The route whose first try last got a mark.
+pub fn latest_route() -> Route? { Route.of(try Storage.get(:unsent, latest_key)?.to_int()) }
+
 pub fn add_marks(trip: Trip) {
   var first_try = first_try_at(trip.route)
-  if first_try.fill_in(trip.marks()) { _ = save(trip.route, first_try) }
+  if first_try.fill_in(trip.marks()) and save(trip.route, first_try) {
+    _ = Storage.set(:unsent, latest_key, "{trip.route}")
+  }
 }
 
 pub fn finish(route: Route) {

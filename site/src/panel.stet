@@ -2,6 +2,7 @@
 import icons { Icon }
 import ./game
 import ./score { Guess, grade }
+import ./trip { light_count }
 import ./words
 
 pub view Invitation() {
@@ -9,13 +10,27 @@ pub view Invitation() {
     <div class="message">
       <div>
         if game.is_link_damaged { <p class="notice">"That link doesn't name a route."</p> }
-        <Lines title="Seven red lights between you and home">
-          "Watch the rhythms drift apart. When the glass fogs over, call the moment when they'll next land together."
-        </Lines>
+        if game.offer is :replay(route) {
+          <p class="notice">"You've driven route {route} before, so this is a replay."</p>
+        }
+        if game.offer is :carry_on(route, lights_behind) {
+          <Lines title="Route {route}, {lights_behind} of {light_count} lights behind you.">
+            "Pick up at your last result, with all of your points so far."
+          </Lines>
+        } else {
+          <Lines title="Seven red lights between you and home">
+            "Watch the rhythms drift apart. When the glass fogs over, call the moment when they'll next land together."
+          </Lines>
+        }
       </div>
     </div>
     <div class="buttons">
-      <button class="primary" autofocus on.click={game.start()}>"Start driving"</button>
+      if game.offer is :carry_on(route, _) {
+        <button on.click={game.take_new_route()}>"Take a new route"</button>
+        <button class="primary" autofocus on.click={game.carry_on(route)}>"Carry on"</button>
+      } else {
+        <button class="primary" autofocus on.click={game.start()}>"Start driving"</button>
+      }
     </div>
   </section>
 }

@@ -16,6 +16,7 @@ test "a route that has been driven is scored as usual, but can't change the best
   tab = start_driving()
   drive_home(tab, fair_marks)
   tab.reload()
+  expect text_of(tab, ".notice") == "You've driven route 7 before, so this is a replay."
   tab.click("Start driving")
   drive_home(tab, meetings)
   expect text_of(tab, ".final") == "700 of 700"
@@ -40,6 +41,12 @@ test "a mark that a closed tab locked in makes a replay of the trip in another" 
   drive_home(second, meetings)
   expect text_of(second, ".final") == "700 of 700"
   expect text_of(second, ".standing p") == "Route 7, a replay." and has_no_best(second)
+
+  // The replay's other six marks were first ones.
+  second.visit("/?route=7")
+  expect second.is_visible("Route 7, 7 of 7 lights behind you.")
+  second.click("Carry on")
+  expect second.stored(:local, "best-total") == "684"
 }
 
 test "a trip that was first at six lights is a replay if it's second at the last" {

@@ -1,4 +1,5 @@
 // A visit to the page: which screen is showing, and the trip that's behind it.
+import ./first_try { FirstTry }
 import ./round { HiddenTick }
 import ./route { Route }
 import ./trip { Step, Trip }
@@ -40,6 +41,20 @@ pub fn Session.start(edit self) {
   if @screen == :title { @screen = :driving }
 }
 
+// Leaves the title screen for the result of an unfinished first try's last mark.
+pub fn Session.carry_on(edit self, route: Route, first_try: FirstTry) -> Bool {
+  claim result == (old @screen == :title and first_try.marks.size > 0 and not first_try.is_finished)
+  claim if result {
+    @screen == :driving and @trip == Trip.resumed(route, first_try.marks)
+  } else {
+    self == old self
+  }
+
+  if @screen != :title or not first_try.is_under_way() { return false }
+  self = Session { screen: :driving, trip: Trip.resumed(route, first_try.marks) }
+  true
+}
+
 // A claim can't call a method that edits, so this is `apply` in a form that it can call.
 fn after_step(take trip: Trip, step: Step) -> Trip {
   trip.apply(step)
@@ -74,13 +89,13 @@ pub fn Session.arrive_home(edit self) -> Bool {
 }
 
 pub fn Session.take_new_route(edit self, route: Route) {
-  claim if old @screen == :home {
+  claim if old @screen != :driving {
     @screen == :driving and @trip == Trip(route)
   } else {
     self == old self
   }
 
-  if @screen == :home { self = Session { screen: :driving, trip: Trip(route) } }
+  if @screen != :driving { self = Session { screen: :driving, trip: Trip(route) } }
 }
 
 pub fn Session.show_help(edit self, is_open: Bool) {

@@ -30,3 +30,16 @@ test "no light is played behind the title screen or the help" {
   score_light(edit session)
   expect session.trip.guesses().size == 1
 }
+
+test "only an unfinished first try is carried on, and only from the title screen" {
+  var session = Session(8), first_try = FirstTry()
+  expect not session.carry_on(7, first_try)
+  _ = first_try.fill_in([300, 400])
+  expect session.carry_on(7, first_try) and session.trip.total() == 170
+  expect not session.carry_on(9, first_try) and session.trip.route == 7
+
+  _ = first_try.fill_in([300; 7])
+  first_try.finish()
+  session = Session(7)
+  expect not session.carry_on(7, first_try)
+}

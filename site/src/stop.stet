@@ -33,6 +33,14 @@ pub fn Stop.new(round: Round) -> Stop {
   Stop { round }
 }
 
+// A stop whose wait has just played out.
+pub fn Stop.scored(guess: Guess) -> Stop {
+  claim result.guess() == guess and result.tick() == guess.round.meeting
+
+  clock_ms = guess.round.meeting * ms_per_tick
+  Stop { round: guess.round, phase: :revealed, clock_ms, mark: guess.mark }
+}
+
 pub fn Stop.is_locked(self) -> Bool {
   claim result == (@phase != :watching and @phase != :marking)
 

@@ -30,6 +30,19 @@ pub fn Trip.new(route: Route) -> Trip {
   Trip { route, stop: Stop(deal(route, Light.all[0])) }
 }
 
+// The trip that locked in these marks, at the last one's result.
+pub fn Trip.resumed(route: Route, marks: [HiddenTick]) -> Trip {
+  require 1 <= marks.size <= light_count
+  claim result.route == route and not result.is_replay
+  claim result.marks() == marks and result.guesses().size == marks.size
+  claim Int(result.light()) == marks.size - 1 and result.stop.phase == :revealed
+
+  guesses =
+    List.filled_by(marks.size, i => Guess { round: deal(route, Light.all[i]), mark: marks[i] })
+  last = guesses.size - 1
+  Trip { route, passed: guesses[..last], stop: Stop.scored(guesses[last]) }
+}
+
 pub fn Trip.light(self) -> Light { Light.all[@passed.size] }
 
 pub fn Trip.is_at_last_light(self) -> Bool {

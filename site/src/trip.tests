@@ -38,3 +38,17 @@ test "whatever the steps, each light has the round that its route deals" (
   expect trip.stop.round == deal(route, trip.light())
   for i, guess in trip.guesses() { expect guess.round == deal(route, Light.all[i]) }
 }
+
+test "a resumed trip is just as it was when its last wait was skipped" (
+  route: Route,
+  marks: [HiddenTick; 7],
+) {
+  var trip = Trip(route)
+  for i, mark in marks {
+    for step in [Step.drive_on, :pass(11_000), :mark(mark), :lock_in, :skip_wait] {
+      trip.apply(step)
+    }
+
+    expect Trip.resumed(route, marks[..i + 1]) == trip
+  }
+}
