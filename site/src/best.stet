@@ -3,6 +3,10 @@ import ./trip { Total, Trip }
 
 // The saved best may have been lost, so the totals of earlier trips count too.
 pub fn so_far(saved: Total?, earlier_totals: [Total]) -> Total? {
+  claim result == saved or (result is some(best) and earlier_totals.has(best))
+  claim if saved is some(was) { result is some(best) and best >= was }
+  claim every total in earlier_totals { result is some(best) and best >= total }
+
   highest = earlier_totals.max() else return saved
   max(saved else 0, highest)
 }

@@ -79,12 +79,15 @@ fn random_route() -> Route { 1 + Random.below(last_route) }
 pub fn start() { @session.start() }
 
 pub fn carry_on(route: Route) {
-  // A tab that was frozen may have missed the news that this try is over.
-  if not @session.carry_on(route, logbook.first_try_at(route)) {
-    @offer = find_offer()
-  } else if @session.trip.is_finished() {
-    count_trip()
+  claim if old @session.trip.guesses().size < 7 and @session.trip.guesses().size == 7 {
+    @session.trip.is_replay or save_best called
   }
+
+  was_finished = @session.trip.is_finished()
+
+  // A tab that was frozen may have missed the news that this try is over.
+  if not @session.carry_on(route, logbook.first_try_at(route)) { @offer = find_offer() }
+  if @session.trip.is_finished() and not was_finished { count_trip() }
 }
 
 // Leaves a light that has turned green, for the next one or for home.
@@ -98,6 +101,8 @@ pub fn drive_on() {
 }
 
 fn record_marks() {
+  claim Session.compare_with called and logbook.add_marks called
+
   @session.compare_with(logbook.first_try_at(@trip.route).marks)
   logbook.add_marks(@session.trip)
 }
@@ -144,10 +149,15 @@ pub fn act(step: Step) {
     @session.trip.is_replay or save_best called
   }
 
-  (before, was_finished) = (@trip.stop, @session.trip.is_finished())
+  // The step that locks in a mark remembers it, before any of the wait can be seen.
+  claim if not old @session.trip.stop.is_locked() and @session.trip.stop.is_locked() {
+    record_marks called
+  }
+
+  (before, was_finished) = (@session.trip.stop, @session.trip.is_finished())
   @session.apply(step)
-  if @trip.stop.is_locked() and not before.is_locked() { record_marks() }
   for due in cue.between(before, @trip.stop) { sound.play(due) }
+  if @session.trip.stop.is_locked() and not before.is_locked() { record_marks() }
   if @session.trip.is_finished() and not was_finished { count_trip() }
 }
 

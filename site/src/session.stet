@@ -74,6 +74,12 @@ pub fn Session.apply(edit self, step: Step) {
 }
 
 pub fn Session.compare_with(edit self, first_marks: [HiddenTick]) {
+  claim @screen == old @screen and @trip.marks() == old @trip.marks()
+  claim @trip.guesses() == old @trip.guesses()
+  claim if @screen == :driving {
+    @trip.is_replay == (old @trip.is_replay or not (old @trip).has_scored(first_marks))
+  }
+
   if @screen == :driving { @trip.compare_with(first_marks) }
 }
 

@@ -92,14 +92,23 @@ pub fn Trip.total(self) -> Total {
   @guesses().sum(guess => Int(guess.points()))
 }
 
+pub spec fn Trip.has_scored(self, marks: [HiddenTick]) -> Bool {
+  marks.size <= @guesses().size and every i, mark in marks { mark == @guesses()[i].mark }
+}
+
 // Makes this a replay if the route has a first mark that isn't one of this trip's scored marks. So
 // as a mark is locked in, any first mark at that light makes it one, even on the same tick.
 pub fn Trip.compare_with(edit self, first_marks: [HiddenTick]) {
   claim self == Trip { ..old self, is_replay: @is_replay }
-  spec guesses = old @guesses()
-  spec are_its_own = first_marks.size <= guesses.size
-    and every i, mark in first_marks { mark == guesses[i].mark }
-  claim @is_replay == (old @is_replay or not are_its_own)
+  claim @is_replay == (old @is_replay or not (old self).has_scored(first_marks))
+
+  // A second go at the light that has just been locked in is never missed.
+  claim if @stop.phase == :playing_out and first_marks.size > Int(@light()) { @is_replay }
+
+  // And a trip that's first at every light is never robbed of counting.
+  claim if @stop.is_locked() and @marks()[..Int(@light())].starts_with(first_marks) {
+    @is_replay == old @is_replay
+  }
 
   scored: List<HiddenTick> = @guesses().map(guess => guess.mark)
   if not scored.starts_with(first_marks) { @is_replay = true }

@@ -77,7 +77,10 @@ pub fn boast(trip: Trip) -> Text {
 }
 
 pub fn standing(trip: Trip, earlier_best: Int?) -> Text {
-  if not trip.is_replay { return "Route {trip.route}. {record(trip.total(), earlier_best)}" }
+  if not trip.is_replay {
+    return "Route {trip.route}. {record(trip.total(), earlier_best)}"
+  }
+
   best = earlier_best else return "Route {trip.route}, a replay."
   "Route {trip.route}, a replay. Your best is {best}."
 }
