@@ -1,4 +1,5 @@
 // Only a first try counts toward the best.
+import random
 import test_tabs { BrowserTab }
 import ./driver {
   drive_home, fair_marks, lock_in_at, meetings, play_light, start_driving, text_of, wait_for_fog,
@@ -84,4 +85,46 @@ test "a replay's summary has the newest best, wherever that's kept" {
   tab.click("Head home")
   expect text_of(tab, ".standing p") == "Route 7, a replay. Your best is 450."
   expect tab.stored(:local, "best-total") == "{in_slot}"
+}
+
+// One tab's trip, as README.md describes it.
+data Driver { tab: BrowserTab, marks: List<Int> = [], is_replay: Bool = false }
+
+fn total_on_route_7(marks: [Int]) -> Int {
+  var total = 0
+  for i, mark in marks {
+    total += max(0, 100 - 2 * (100 * (mark - meetings[i]).abs()).ceil_div(meetings[i] - 160))
+  }
+
+  total
+}
+
+test "however two tabs play and reload, the best can only be the total of the first marks" {
+  set_time_limit(10m)
+  var rng = random.new(each(1, 2, 3))
+  var drivers = [Driver { tab: start_driving() }, Driver { tab: start_driving() }]
+  for driver in drivers { driver.tab.set_frame_rate(5) }
+  var first_marks = List<Int>(), has_counted = false
+  while not has_counted {
+    edit driver = drivers[rng.below(2)]
+    (tab, light) = (driver.tab, driver.marks.size)
+    if light == 7 or (not first_marks.is_empty() and rng.below(4) == 0) {
+      tab.reload()
+      expect tab.is_visible("Route 7, {first_marks.size} of 7 lights behind you.")
+      tab.click("Carry on")
+      driver = Driver { tab, marks: first_marks }
+    } else {
+      if light > 0 { tab.click("Drive on") }
+      mark = meetings[light] - rng.below(40)
+      play_light(tab, mark)
+      driver.marks.push(mark)
+      if light < first_marks.size { driver.is_replay = true } else { first_marks.push(mark) }
+    }
+
+    expect text_of(tab, ".total") == "Score {total_on_route_7(driver.marks)}"
+    has_counted = driver.marks.size == 7 and not driver.is_replay
+    expect has_no_best(tab) != has_counted
+  }
+
+  expect drivers[0].tab.stored(:local, "best-total") == "{total_on_route_7(first_marks)}"
 }
