@@ -17,20 +17,30 @@ It's written in Stet, whose web pages are experimental. It has only been tried i
     stet prove          # proves the claims
     stet release        # writes the site to site/dist
 
+## A question for the owner
+
+- **Should a result say when the gap held still?** Some pairs are equally far apart at two strikes
+  running, as the nearest strike changes sides. That isn't wider, so the result only says that the
+  gap "closed by 0.10 s with each click", though it stood still for one of them.
+
 ## First tries, replays and links
 
 - The browser at once remembers the first mark that's locked in at each light of each route, even by
   a replay. Those marks are the route's *first try*, which is unfinished until it has counted toward
   the best. It counts as its seventh light is scored.
-- A link to a route with an unfinished first try offers to carry it on. With no link, the page offers
-  the first try that last got a mark, if that's unfinished. "Carry on" goes to the result of the last
-  light that was locked in. "Take a new route" starts a random one, and erases nothing.
+- A link to a route with an unfinished first try offers to carry it on. With no link, the page
+  offers the first try that last got a mark, if that's unfinished. "Carry on" goes to the result of
+  the last light that was locked in. "Take a new route" starts a random one, and erases nothing.
 - A trip becomes a *replay* when it locks in a mark at a light that already has a first mark, from
-  any tab. It's scored as usual, but never changes the best. Its summary and its shared result say so.
-- Saved marks that are damaged are ignored, and cost no other route its marks. With storage full, the
-  game can still be played to its summary.
-- If a link's `route` isn't a number from 1 to 99999, the title screen says so, and the page otherwise
-  acts as it does with no link.
+  any tab. It's scored as usual, but never changes the best. Its summary and its shared result say
+  so.
+- Saved marks that are damaged are ignored, and cost no other route its marks. With storage full,
+  the game can still be played to its summary. A mark that couldn't be saved is saved with the next
+  one, and a first try whose total couldn't be saved stays unfinished.
+- A trip is also a replay if a first mark turns out to differ from its own, as when two tabs lock in
+  at the same moment. The title screen keeps up with what other tabs do.
+- If a link's `route` isn't a number from 1 to 99999, the title screen says so, and the page
+  otherwise acts as it does with no link.
 
 **The limit:** only this browser knows what you've driven. In another browser, or with storage
 cleared, every route is new. So is a route that was driven before the game kept first tries.
@@ -65,11 +75,20 @@ These are proved, for every input:
 - **The total is the sum of the lights' points.** It starts at 0, and changes only as a result is
   revealed, by that light's points. It's never over 700, which takes seven exact marks.
 - **The summary comes only after seven scored lights,** and heading home then does lead to it. A new
-  route can only be taken from there. No step is taken behind the title screen, help or summary.
+  route can only be taken from there or from the title screen. No step is taken behind the title
+  screen, help or summary.
+- **Adding to a first try never changes or loses a first mark.** It takes a trip's marks at just the
+  lights that have none. The step that locks in a mark calls the code that saves it.
+- **A second go makes a replay.** Given the route's first marks, a trip becomes a replay if the
+  light that it has just locked in has one, or if an earlier one isn't its own, and not otherwise.
+  It then stays a replay. Reading those marks from the browser is only tested.
+- **Carrying on keeps every first mark, and goes no further.** It gives a trip with just those
+  marks, at the last one's result. A try is offered, and can be carried on, just when it has a mark
+  and is unfinished. Choosing which route's try to offer is only tested.
 - **Counting a trip never lowers the best total,** which becomes the greatest of the saved best, the
-  earlier totals that were found and this one. The step that scores the seventh light calls
-  `save_best`, and nothing calls it for a shorter trip. The sound switch is the page's only other
-  way to write to the browser's storage.
+  earlier totals that were found and this one. Scoring the seventh light, or carrying on to it,
+  calls `save_best` unless the trip is a replay. Nothing calls it for a replay or a shorter trip.
+  First marks and the sound switch are the page's only other ways to write to the browser's storage.
 
 Where the proofs stop:
 
@@ -78,8 +97,12 @@ Where the proofs stop:
   package.stet doesn't let them deal a round. But they do get the rhythms, to move the wipers by,
   and could work a meeting out from those.
 - The short functions in game.stet are only tested: that they pass each due sound on, that none
-  replaces the whole session, that a trip is counted only once, and that `save_best` finds the
+  replaces the whole session, that a tab counts its trip only once, and that `save_best` finds the
   earlier totals and saves what it should. So is that the sound switch writes only its own setting.
+- What logbook.stet reads and writes is only tested, and so is that a trip is compared with the
+  first try before its mark is added. So the promise that no reload or second tab gives a second go
+  that counts rests on tests too. In one of them, two tabs play and reload at random against a plain
+  model. A saved first try is checked at run time, as it's read.
 - The saved best is checked at run time, as it's read. Anything but a whole number from 0 to 700
   is ignored, and the next trip replaces it. A crash or another tab can undo that save, so each
   total is also kept under a key of its own, in storage that Stet says outlasts a crash.
@@ -91,6 +114,10 @@ These are only tested:
 - Each light's rates are of the kind that its hint describes. Each round that can be dealt has a
   wait of at least three seconds, shows each rhythm at least three times in the preview, and has no
   earlier moment when everything lands within a tick.
+- At a light with two rhythms, the result says how fast the gap closed. The gap runs from a strike
+  of the slower to the nearest strike of the quicker. If it's ever wider in the wait than at the
+  slower one's last strike in the preview, the result gives the widest too. Every such round is
+  tested.
 - Routes 1, 7 and 99999 still deal the meetings that they used to, as a shared link needs.
 - Before a mark is locked in, routes 1 and 99999 say the same words at all seven lights, and draw
   and sound no strikes but the preview's.
@@ -98,6 +125,9 @@ These are only tested:
   the clock, and the figures, the summary and the shared result match answers worked out by hand.
 - Marking by mouse, touch and keys, pausing in a hidden tab, and fitting a phone.
 - The keys wherever the focus is, on the title screen, under the help and on the summary.
+- What the title screen says for each kind of link, and what a replay's summary and shared result
+  say.
+- Saved marks that are damaged, or that another tab has changed.
 - A saved best that's damaged, out of range, lost or changed by another tab, and storage that's full.
 
 The tests check which sounds are asked for and in what order. Nobody has listened to them.
@@ -114,10 +144,10 @@ It's all in site/src.
 
 | Files | What they hold |
 |-|-|
-| rhythm, round, score, stop, trip, session, best | The rules and their claims, with no vars or views |
+| rhythm, round, score, stop, trip, first_try, offer, session, best | The rules and their claims, with no vars or views |
 | route, demo | The seven lights and how each is dealt, and the title screen's round |
 | motion, ribbon, track, cue, words | What to draw, sound and say, as plain functions |
-| game, keys, sound, share | The page's state, its clock and its effects |
+| game, logbook, keys, sound, share | The page's state, its clock and its effects |
 | app, header, timeline, panel, summary, help, scene/ | The views |
 
 The page uses Stet's look, icons, dialog, toasts, shortcuts and data table. It leaves out the
