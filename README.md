@@ -7,8 +7,9 @@ the wait plays out as ribbons, and the light turns green at the meeting. Later l
 dog, and pairs in which one rhythm runs nearly twice as fast.
 
 Click or drag on the timeline to mark it, or use the arrow keys and Enter. `?` lists the other keys.
-At the end, "Challenge a friend" copies your result, with a link that deals the same seven lights.
-The browser keeps your best total, your first try at each route and whether the sound is on.
+At the end, "Challenge a friend" copies your result, with a link that races them against you over
+the same seven lights. The browser keeps your best total, your first try and latest challenge at
+each route, your name and whether the sound is on.
 
 It's written in Stet, whose web pages are experimental. It has only been tried in Chromium.
 
@@ -16,12 +17,6 @@ It's written in Stet, whose web pages are experimental. It has only been tried i
     stet test           # runs the tests, many of which need Chromium
     stet prove          # proves the claims
     stet release        # writes the site to site/dist
-
-## A question for the owner
-
-- **Should a result say when the gap held still?** Some pairs are equally far apart at two strikes
-  running, as the nearest strike changes sides. That isn't wider, so the result only says that the
-  gap "closed by 0.10 s with each click", though it stood still for one of them.
 
 ## First tries, replays and links
 
@@ -44,6 +39,38 @@ It's written in Stet, whose web pages are experimental. It has only been tried i
 
 **The limit:** only this browser knows what you've driven. In another browser, or with storage
 cleared, every route is new. So is a route that was driven before the game kept first tries.
+
+## Races
+
+- **Sending.** The shared link has your name, if you gave one, and each light's points, as in
+  `?route=7&from=Ann&beat=84-86-62-62-94-96-76`. A replay sends the first try's points, or the route
+  alone if that lacks a mark.
+- **A name** is trimmed, cut to 20 characters and shown as plain text. Without one, the sender is
+  "Your friend". An emoji or a letter with its accents is one character. A name also stops at 1,000
+  bytes, which only heaps of accents reach, so that no link can fill the storage.
+- **Receiving.** Opening a link, or reloading it, makes it the route's *challenge*, in place of any
+  earlier one. The title screen gives its total whenever it's for that route, by a link or to carry
+  on. A tab keeps to the challenge in its own link, even if the storage is full or another tab opens
+  another. A tab without one follows the saved challenge.
+- Unless `beat` is seven even numbers from 0 to 100, the title screen says that the challenge is
+  damaged, and treats the link as the route alone. A link with no good route has no challenge.
+  `from` without `beat` is ignored, and so is a saved challenge that's damaged.
+- **Racing.** A trip races the challenge that it had when it was started or carried on. Each result
+  gives the friend's points there and who leads so far. The summary says who won, and has a column
+  of the friend's points. A replay shows no race. A new route has none, and erases nothing.
+- **Hearing back.** If a link's route has a challenge and a finished first try, "See who won" goes
+  to that try's summary, and counts nothing again. "Start driving" is then a replay.
+
+These must always hold:
+
+- A race is between first tries. While the browser can save, no replay, reload or second tab changes
+  the points that a player races with or sends.
+- Nothing that's shared gives a meeting away, and the page shows a friend's points at a light only
+  once the player has their own result there.
+- A challenge never changes a deal, a first mark, the player's points or the best.
+
+**The limit:** anyone can edit a link, so a challenge's name and points are taken on trust. They can
+be read in the address, too.
 
 ## The rules
 
@@ -137,6 +164,8 @@ The tests check which sounds are asked for and in what order. Nobody has listene
 - Time stands still under the fog, since otherwise you could just listen to the signal.
 - The preview's strikes stay on the timeline, and you can watch it again for free.
 - With the dog awake, it takes all three to make a meeting.
+- A result doesn't say that the gap held still, as it does in some pairs for one strike.
+- The summary's total has the color of a light with the average points, rounded down.
 
 ## The code
 
