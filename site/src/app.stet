@@ -9,6 +9,7 @@ import ./logbook
 import ./panel { Invitation, Panel }
 import ./scene/scene { Scene }
 import ./session
+import ./share
 import ./sound { Speaker, WebAudio }
 import ./summary { Summary }
 import ./timeline { Timeline }
@@ -19,8 +20,10 @@ const config = site.Config { base: "./" }
 with Speaker = WebAudio {}
 
 // These cover every handler and task. Nothing writes to the browser's storage but the remembering
-// of first marks, the counting of a trip and the sound switch.
-claim never uses Storage.set except [logbook.add_marks, game.save_best, sound.toggle_mute]
+// of first marks and the player's name, the counting of a trip and the sound switch.
+claim never uses Storage.set except [
+  logbook.add_marks, share.save_name, game.save_best, sound.toggle_mute,
+]
 
 // No light is scored except by way of `act` or `carry_on`, which count the trip at its last light.
 claim never uses session.Session.apply except [game.act]

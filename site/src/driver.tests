@@ -47,3 +47,25 @@ pub fn drive_home(tab: BrowserTab, marks: [Int]) {
     tab.click(if i < 6 { "Drive on" } else { "Head home" })
   }
 }
+
+pub const anns_link = "/?route=7&from=Ann&beat=84-86-62-62-94-96-76"
+
+// Saves a first try at route 7, as another tab would.
+pub fn store_first_try(tab: BrowserTab, marks: [Int], is_finished: Bool = false) {
+  listed = marks.map(mark => "{mark}").join(",")
+  tab.store(:unsent, "first-try/7", "\{\"marks\":[{listed}],\"is_finished\":{is_finished}}")
+}
+
+// Gets from route 7's title screen to the summary of these marks, without driving.
+pub fn skip_to_summary(tab: BrowserTab, marks: [Int]) {
+  store_first_try(tab, marks)
+  for label in ["Carry on", "Head home"] { tab.click(label) }
+}
+
+// Shares the result, and returns its link from the path on.
+pub fn shared_link(tab: BrowserTab) -> Text {
+  tab.click("Challenge a friend")
+  lines = tab.copied()?.lines() else panic("nothing was copied")
+  expect lines.size == 3
+  "/{lines[2].cut_last('/').1 else ""}"
+}

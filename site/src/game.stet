@@ -2,6 +2,7 @@
 import router
 import storage
 import ./best
+import ./challenge { Challenge, tidy_name }
 import ./cue
 import ./demo
 import ./logbook
@@ -135,6 +136,11 @@ fn saved_totals() -> List<Total> { Storage.keys(:unsent).filter_map(key => total
 fn total_named_by(key: Str) -> Total? { Total.of(try key.strip_prefix(total_prefix)?.to_int()) }
 
 pub fn boast() -> Text { words.boast(@trip) }
+
+pub fn challenge_from(typed_name: Str) -> Challenge? {
+  points = try @session.points_to_send(logbook.first_try_at(@trip.route))
+  Challenge { route: @trip.route, name: tidy_name(typed_name), points }
+}
 
 pub fn take_new_route() {
   @session.take_new_route(random_route())

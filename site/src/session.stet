@@ -2,7 +2,8 @@
 import ./first_try { FirstTry }
 import ./round { HiddenTick }
 import ./route { Route }
-import ./trip { Step, Trip }
+import ./score { Points }
+import ./trip { Step, Trip, light_count }
 
 pub type Screen = title | driving | home
 
@@ -102,6 +103,14 @@ pub fn Session.take_new_route(edit self, route: Route) {
   }
 
   if @screen != :driving { self = Session { screen: :driving, trip: Trip(route) } }
+}
+
+// What to challenge a friend with. A replay sends the first try's points, if that has every mark.
+pub fn Session.points_to_send(self, first_try: FirstTry) -> List<Points>? {
+  if @screen != :home { return none }
+  if not @trip.is_replay { return @trip.points() }
+  if first_try.marks.size < light_count { return none }
+  Trip.resumed(@trip.route, first_try.marks).points()
 }
 
 pub fn Session.show_help(edit self, is_open: Bool) {

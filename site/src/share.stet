@@ -1,12 +1,20 @@
-// Sending a result to a friend, with a link that deals them the same lights.
+// Sending a result to a friend, with a link that races them over the same lights.
 import browser
+import storage
 import widgets/toasts
+import ./challenge { tidy_name }
 import ./game
 
-pub action copy_result() {
+live name_slot = storage.slot<Text>("name", "")
+pub live saved_name = tidy_name(@name_slot.value)
+
+pub fn save_name(typed: Str) { @name_slot.set(tidy_name(typed)) }
+
+pub action copy_result(typed_name: Text) {
   skip if running
 
-  link = "{window.location.origin}{window.location.pathname}?route={game.route_number}"
+  query = game.challenge_from(typed_name)?.query() else "route={game.route_number}"
+  link = "{window.location.origin}{window.location.pathname}?{query}"
   if await Clipboard.write("{game.boast()}\n{link}") {
     toasts.show("Copied, with a link to the same seven lights.", kind: :success)
   } else {

@@ -5,7 +5,9 @@
 .final b { color: var(--go); font-family: var(--font-title); font-size: 4.25rem; line-height: 1 }
 .standing { flex: 1 1 14rem }
 .standing h2 { margin: 0; font-size: 1.4rem; outline: none }
-.top button { min-height: 2.75rem }
+.top .row { align-items: end }
+.top label { width: 11rem }
+.top button, .top input { min-height: 2.75rem }
 .top .primary { font-weight: 650 }
 
 .street-name { font-weight: 600 }
@@ -25,4 +27,5 @@ line { stroke: currentColor; stroke-width: 2.5; vector-effect: non-scaling-strok
 @media (max-width: 40rem) {
   .summary { padding: 1rem }
   .top .row, .top button { flex: 1 1 auto }
+  .top label { width: 100% }
 }

@@ -2,6 +2,7 @@
 import fields
 import icons { Icon }
 import extra/data_table
+import ./challenge { tidy_name }
 import ./game
 import ./ribbon
 import ./round { preview_end, timeline_end }
@@ -51,9 +52,7 @@ pub view Summary() {
         <p>{game.standing}</p>
       </div>
       <div class="row">
-        <button on.click={share.copy_result()}>
-          <Icon name={icons.share_2}/>"Challenge a friend"
-        </button>
+        <Sharing/>
         <button class="primary" on.click={game.take_new_route()}>"Take a new route"</button>
       </div>
     </div>
@@ -66,6 +65,25 @@ pub view Summary() {
     </data_table.Table>
     <p class="key"><span class="meeting">"Together"</span> <span class="mark">"Your mark"</span></p>
   </section>
+}
+
+// The field keeps what's typed as it is, or a space could never come between two words.
+view Sharing() {
+  var name = share.saved_name
+
+  <label>
+    "Your name"
+    <input
+      autocomplete="nickname"
+      placeholder="Optional"
+      value={edit @name}
+      on.input={share.save_name(value)}
+      on.change={@name = tidy_name(@name)}
+    />
+  </label>
+  <button on.click={share.copy_result(@name)}>
+    <Icon name={icons.share_2}/>"Challenge a friend"
+  </button>
 }
 
 view Cell(street: Str, guess: Guess, field: Str) {

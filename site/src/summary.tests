@@ -22,7 +22,7 @@ test "the summary has every light's wait, miss and points, and their total" {
   tab.click("Challenge a friend")
   copied = tab.copied() else panic("nothing was copied")
   expect copied.starts_with("Wipers and Turn Signal, route 7\n🟡🟡🎯🔴🟢🟠🟢 470 of 700\nhttp")
-  expect copied.ends_with("/?route=7")
+  expect copied.ends_with("/?route=7&beat=80-70-100-0-94-28-98")
 
   // A row keeps its own picture when the table is sorted.
   tab.click(css("th button", text: "Points"))

@@ -1,7 +1,7 @@
 // A drive home, through each of a route's lights in turn.
 import ./round { HiddenTick, preview_end, timeline_end }
 import ./route { Light, Route, deal }
-import ./score { Guess, full_points }
+import ./score { Guess, Points, full_points }
 import ./stop { Stop, arrival_ms, fog_ms, last_ms }
 
 pub const light_count = Light.all.size
@@ -79,6 +79,8 @@ pub fn Trip.marks(self) -> List<HiddenTick> {
   if @stop.is_locked() and @stop.mark is some(mark) { marks.push(mark) }
   marks
 }
+
+pub fn Trip.points(self) -> List<Points> { @guesses().map(guess => guess.points()) }
 
 pub fn Trip.total(self) -> Total {
   claim result == @guesses().sum(guess => Int(guess.points()))
