@@ -1,5 +1,6 @@
 // A driver's points at each of a route's lights, for a friend to race against. It has no marks and
 // no rounds, so it can't give a meeting away.
+import json { Json }
 import unicode
 import url
 import ./route { Route }
@@ -22,9 +23,25 @@ pub fn tidy_name(typed: Str) -> Text {
 pub data Challenge { route: Route, name: Text, points: List<Points> }
   where name == tidy_name(name) and is_scorecard(points)
 
+pub Challenge is Json { is_saved = true }
+
 fn is_scorecard(points: [Points]) -> Bool {
   points.size == light_count and points.all(scored => scored % 2 == 0)
 }
+
+// Takes a link's `from` and `beat`, and returns none if `beat` is damaged.
+pub fn Challenge.read(route: Route, from: Str, beat: Str) -> Challenge? {
+  var points = List<Points>()
+  for number in beat.split('-') { points.push(try Points.of(try number.parse_digits(10))) }
+  if not is_scorecard(points) { return none }
+  Challenge { route, name: tidy_name(from), points }
+}
+
+pub fn Challenge.sender(self) -> Text {
+  if @name.is_empty() { "Your friend" } else { @name }
+}
+
+pub fn Challenge.total(self) -> Int { @points.sum(scored => Int(scored)) }
 
 // The part of a link that follows the `?`.
 pub fn Challenge.query(self) -> Text {

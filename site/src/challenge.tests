@@ -23,3 +23,41 @@ test "a link has the name only if there is one, and escapes it" {
   expect Challenge { route: 7, name: "Zoë & Al#", points }.query()
     == "route=7&from=Zo%C3%AB+%26+Al%23&beat=100-0-62-62-94-96-8"
 }
+
+test "a link reads back as the challenge that made it" (
+  route: Route,
+  typed: Text,
+  halves: [u8; 7],
+) {
+  points: List<Points> = halves.map(half => Int(half) % 51 * 2)
+  sent = Challenge { route, name: tidy_name(typed), points }
+  query = sent.query()
+  (from, beat) = (url.find_param(query, "from") else "", url.find_param(query, "beat") else "")
+  expect url.find_param(query, "route") == "{route}" and Challenge.read(route, from, beat) == sent
+  expect json.try_decode<Challenge>(json.encode(sent)) == sent
+}
+
+test "each of a link's seven numbers has to be even, and from 0 to 100" {
+  (light, number) = (each(0..7), each(-2..=104))
+  beat = List.filled_by(7, i => if i == light { "{number}" } else { "50" }).join("-")
+  is_good = 0 <= number <= 100 and number % 2 == 0
+  expect Challenge.read(7, "", beat)?.total() == if is_good { some(300 + number) } else { none }
+}
+
+test "a link has to have just seven plain numbers" {
+  for last in [
+    "",
+    "-",
+    "-2-2",
+    "-2-",
+    "--2",
+    "-2.",
+    "-2.0",
+    "-+2",
+    "- 2",
+    "-x",
+    "-{"8".repeat(30)}",
+  ] {
+    expect Challenge.read(7, "Ann", "2-2-2-2-2-2{last}") is none
+  }
+}

@@ -59,15 +59,44 @@ pub live cursor: Int = @stop.mark else (preview_end + timeline_end) / 2
 
 pub live is_link_damaged = router.query("route") is not none and linked_route() is none
 
+pub live is_challenge_damaged =
+  linked_route() is not none and router.query("beat") is not none and linked_challenge() is none
+
 pub var offer = find_offer()
 
-// Another tab may add a mark while the title screen is up, and so may the recovery from a crash.
-live other_tabs = storage.watch(logbook.prefix, on.outside_change: @offer = find_offer())
+// It's private, since a view mustn't show a light's points before the player has driven it.
+var offered_challenge = find_challenge()
+pub live dare = @offered_challenge.map(offered => words.dare(offered))
+
+// Another tab may save something while the title screen is up, and so may the recovery from a crash.
+live other_tries = storage.watch(logbook.prefix, on.outside_change: update_title())
+live other_challenges = storage.watch(logbook.challenge_prefix, on.outside_change: update_title())
+
+task remember_challenge {
+  if linked_challenge() is some(linked) { logbook.save_challenge(linked) }
+}
+
+fn update_title() { (@offer, @offered_challenge) = (find_offer(), find_challenge()) }
 
 fn find_offer() -> Offer {
   linked = linked_route()
   route = linked else logbook.latest_route() else return :start
   offer_for(route, logbook.first_try_at(route), linked is not none)
+}
+
+// The challenge of the route that the title screen is for, by a link or to carry on.
+fn find_challenge() -> Challenge? {
+  challenge_at(if find_offer() is :carry_on(route, _) { route } else { try linked_route() })
+}
+
+// The link's own challenge comes first, as it may not have been saved.
+fn challenge_at(route: Route) -> Challenge? {
+  if linked_challenge() is some(linked) and linked.route == route { return linked }
+  logbook.challenge_at(route)
+}
+
+fn linked_challenge() -> Challenge? {
+  Challenge.read(try linked_route(), router.query("from") else "", try router.query("beat"))
 }
 
 fn linked_route() -> Route? {
@@ -87,7 +116,7 @@ pub fn carry_on(route: Route) {
   was_finished = @session.trip.is_finished()
 
   // A tab that was frozen may have missed the news that this try is over.
-  if not @session.carry_on(route, logbook.first_try_at(route)) { @offer = find_offer() }
+  if not @session.carry_on(route, logbook.first_try_at(route)) { update_title() }
   if @session.trip.is_finished() and not was_finished { count_trip() }
 }
 

@@ -1,12 +1,14 @@
-// The first tries that the browser keeps. They're in `:unsent`, which outlasts a crash, and each
-// has a key of its own, so damage to one can't spoil another.
+// The first tries and the challenges that the browser keeps. They're in `:unsent`, which outlasts a
+// crash, and each has a key of its own, so damage to one can't spoil another.
 import json
+import ./challenge { Challenge }
 import ./first_try { FirstTry }
 import ./route { Route }
 import ./trip { Trip }
 
 pub const prefix = "first-try/"
 const latest_key = "{prefix}latest"
+pub const challenge_prefix = "challenge/"
 
 // This asks the browser each time, since another tab may have added a mark. A try that's damaged
 // counts as none.
@@ -34,4 +36,15 @@ pub fn finish(route: Route) {
 // Returns false if the storage is full, and the game then goes on without it.
 fn save(route: Route, first_try: FirstTry) -> Bool {
   Storage.set(:unsent, "{prefix}{route}", json.encode(first_try))
+}
+
+// A challenge that's damaged counts as none.
+pub fn challenge_at(route: Route) -> Challenge? {
+  saved = try json.try_decode<Challenge>(try Storage.get(:unsent, "{challenge_prefix}{route}"))
+  if saved.route == route { saved } else { none }
+}
+
+// If the storage is full, the link still has the challenge.
+pub fn save_challenge(challenge: Challenge) {
+  _ = Storage.set(:unsent, "{challenge_prefix}{challenge.route}", json.encode(challenge))
 }

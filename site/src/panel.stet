@@ -10,6 +10,8 @@ pub view Invitation() {
     <div class="message">
       <div>
         if game.is_link_damaged { <p class="notice">"That link doesn't name a route."</p> }
+        if game.is_challenge_damaged { <p class="notice">"That link's challenge is damaged."</p> }
+        if game.dare is some(dare) { <p class="race">{dare}</p> }
         if game.offer is :replay(route) {
           <p class="notice">"You've driven route {route} before, so this is a replay."</p>
         }

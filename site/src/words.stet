@@ -1,4 +1,5 @@
 // The page's figures and sentences.
+import ./challenge { Challenge }
 import ./rhythm { Rhythm, ms_per_tick }
 import ./round { Round, preview_end }
 import ./score { Guess, grade }
@@ -74,6 +75,10 @@ pub fn boast(trip: Trip) -> Text {
   dots = trip.guesses().map(guess => grade(guess.points()).emoji).join("")
   label = if trip.is_replay { " (replay)" } else { "" }
   "Wipers and Turn Signal, route {trip.route}{label}\n{dots} {trip.total()} of {perfect_total}"
+}
+
+pub fn dare(challenge: Challenge) -> Text {
+  "{challenge.sender()} scored {challenge.total()} on route {challenge.route}."
 }
 
 pub fn standing(trip: Trip, earlier_best: Int?) -> Text {
