@@ -49,6 +49,20 @@ pub fn drive_home(tab: BrowserTab, marks: [Int]) {
 }
 
 pub const anns_link = "/?route=7&from=Ann&beat=84-86-62-62-94-96-76"
+pub const bos_link = "/?route=7&from=Bo&beat=100-70-36-100-100-100-100"
+
+// Drives to the summary as `drive_home` does, and returns what each result said of a race.
+pub fn race_home(tab: BrowserTab, marks: [Int]) -> List<Text> {
+  tab.set_frame_rate(5)
+  var said = List<Text>()
+  for mark in marks {
+    play_light(tab, mark)
+    said.push(text_of(tab, ".race"))
+    tab.click(if tab.is_visible("Head home") { "Head home" } else { "Drive on" })
+  }
+
+  said
+}
 
 // Saves a first try at route 7, as another tab would.
 pub fn store_first_try(tab: BrowserTab, marks: [Int], is_finished: Bool = false) {

@@ -41,6 +41,7 @@ pub live standing = words.standing(@trip, @earlier_best)
 
 pub live guesses = @trip.guesses()
 pub live total = @trip.total()
+pub live race = @session.race()
 
 // The stop that's being shown. It's private, as the trip is, so a view can only read a meeting from
 // a guess that has been scored.
@@ -106,7 +107,8 @@ fn linked_route() -> Route? {
 
 fn random_route() -> Route { 1 + Random.below(last_route) }
 
-pub fn start() { @session.start() }
+// With no link the route is a random one, which has no race.
+pub fn start() { @session.start(if linked_route() is none { none } else { challenge_at(@trip.route) }) }
 
 pub fn carry_on(route: Route) {
   claim if old @session.trip.guesses().size < 7 and @session.trip.guesses().size == 7 {
@@ -116,7 +118,7 @@ pub fn carry_on(route: Route) {
   was_finished = @session.trip.is_finished()
 
   // A tab that was frozen may have missed the news that this try is over.
-  if not @session.carry_on(route, logbook.first_try_at(route)) { update_title() }
+  if not @session.carry_on(route, logbook.first_try_at(route), challenge_at(route)) { update_title() }
   if @session.trip.is_finished() and not was_finished { count_trip() }
 }
 

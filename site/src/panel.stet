@@ -59,16 +59,17 @@ view Message() {
   }
 }
 
-view Lines(title: Str, children: view()) {
+view Lines(title: Str, race: Text? = none, children: view()) {
   <div>
     <h2>{title}</h2>
     <p>children()</p>
+    if race is some(standing) { <p class="race">{standing}</p> }
   </div>
 }
 
 view Result(guess: Guess) {
   <p class="points" data-grade={grade(guess.points()).name}><b>"{guess.points()}"</b> " points"</p>
-  <Lines title={grade(guess.points()).headline}>
+  <Lines title={grade(guess.points()).headline} race={game.race.map(race => words.race_so_far(race))}>
     "{words.verdict(guess)} {words.lesson(guess.round)}"
   </Lines>
 }

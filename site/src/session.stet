@@ -1,5 +1,7 @@
 // A visit to the page: which screen is showing, and the trip that's behind it.
+import ./challenge { Challenge }
 import ./first_try { FirstTry }
+import ./race { Race }
 import ./round { HiddenTick }
 import ./route { Route }
 import ./score { Points }
@@ -11,6 +13,8 @@ pub type Screen = title | driving | home
 pub type Session {
   pub readonly screen: Screen = :title,
   pub readonly trip: Trip,
+  // What the trip is racing. Other files only get the part of it that `race` gives.
+  challenge: Challenge? = none,
   pub readonly is_help_open: Bool = false,
 }
   // The summary comes only after seven scored lights, and no trip begins behind the title screen.
@@ -35,15 +39,20 @@ pub fn Session.new(route: Route) -> Session {
   Session { trip: Trip(route) }
 }
 
-pub fn Session.start(edit self) {
+pub fn Session.start(edit self, challenge: Challenge?) {
   claim @trip == old @trip
   claim @screen == if old @screen == :home { Screen.home } else { Screen.driving }
 
-  if @screen == :title { @screen = :driving }
+  if @screen == :title { (@screen, @challenge) = (Screen.driving, challenge) }
 }
 
 // Leaves the title screen for the result of an unfinished first try's last mark.
-pub fn Session.carry_on(edit self, route: Route, first_try: FirstTry) -> Bool {
+pub fn Session.carry_on(
+  edit self,
+  route: Route,
+  first_try: FirstTry,
+  challenge: Challenge?,
+) -> Bool {
   claim result == (old @screen == :title and first_try.marks.size > 0 and not first_try.is_finished)
   claim if result {
     @screen == :driving and @trip == Trip.resumed(route, first_try.marks)
@@ -52,7 +61,7 @@ pub fn Session.carry_on(edit self, route: Route, first_try: FirstTry) -> Bool {
   }
 
   if @screen != :title or not first_try.is_under_way() { return false }
-  self = Session { screen: :driving, trip: Trip.resumed(route, first_try.marks) }
+  self = Session { screen: :driving, trip: Trip.resumed(route, first_try.marks), challenge }
   true
 }
 
@@ -104,6 +113,8 @@ pub fn Session.take_new_route(edit self, route: Route) {
 
   if @screen != :driving { self = Session { screen: :driving, trip: Trip(route) } }
 }
+
+pub fn Session.race(self) -> Race? { Race.between(@trip, try @challenge) }
 
 // What to challenge a friend with. A replay sends the first try's points, if that has every mark.
 pub fn Session.points_to_send(self, first_try: FirstTry) -> List<Points>? {

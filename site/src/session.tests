@@ -4,7 +4,7 @@ fn score_light(edit session: Session) {
 
 test "a session gets home once, after its seventh light, and only then takes a new route" {
   var session = Session(7)
-  session.start()
+  session.start(none)
   for _ in 0..7 {
     expect not session.arrive_home()
     session.take_new_route(8)
@@ -22,7 +22,7 @@ test "a session gets home once, after its seventh light, and only then takes a n
 test "no light is played behind the title screen or the help" {
   var session = Session(7)
   score_light(edit session)
-  session.start()
+  session.start(none)
   session.show_help(true)
   score_light(edit session)
   expect session.trip == Trip(7)
@@ -33,13 +33,13 @@ test "no light is played behind the title screen or the help" {
 
 test "only an unfinished first try is carried on, and only from the title screen" {
   var session = Session(8), first_try = FirstTry()
-  expect not session.carry_on(7, first_try)
+  expect not session.carry_on(7, first_try, none)
   _ = first_try.fill_in([300, 400])
-  expect session.carry_on(7, first_try) and session.trip.total() == 170
-  expect not session.carry_on(9, first_try) and session.trip.route == 7
+  expect session.carry_on(7, first_try, none) and session.trip.total() == 170
+  expect not session.carry_on(9, first_try, none) and session.trip.route == 7
 
   _ = first_try.fill_in([300; 7])
   first_try.finish()
   session = Session(7)
-  expect not session.carry_on(7, first_try)
+  expect not session.carry_on(7, first_try, none)
 }

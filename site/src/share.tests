@@ -1,7 +1,7 @@
-import test_tabs { BrowserTab, open_tab, role }
+import test_tabs { BrowserTab, css, open_tab, role }
 import ./driver {
   anns_link, drive_home, fair_marks, meetings, shared_link, skip_to_summary, start_driving,
-  store_first_try,
+  store_first_try, text_of,
 }
 
 with test_tabs
@@ -16,6 +16,7 @@ test "the link has each light's points, and the name once there is one" {
   set_time_limit(2m)
   tab = start_driving()
   drive_home(tab, fair_marks)
+  expect text_of(tab, ".race, .theirs") == "" and tab.count(css("thead th")) == 5
   expect shared_link(tab) == "/?route=7&beat=84-86-62-62-94-96-76"
   tab.type("Your name", " Ann ")
   expect shared_link(tab) == anns_link

@@ -2,6 +2,7 @@
 
 .top { display: flex; flex-wrap: wrap; align-items: center; gap: 1rem 1.75rem; margin-bottom: 1.25rem }
 .top p { margin: 0; color: var(--dim) }
+.top .race { color: var(--ink); font-size: 1.15rem; font-weight: 600; overflow-wrap: anywhere }
 .final b { color: var(--go); font-family: var(--font-title); font-size: 4.25rem; line-height: 1 }
 .standing { flex: 1 1 14rem }
 .standing h2 { margin: 0; font-size: 1.4rem; outline: none }
@@ -13,6 +14,7 @@
 .street-name { font-weight: 600 }
 .street-name, .wait, .miss { white-space: nowrap }
 .scored { color: var(--grade); font-size: 1.15rem }
+.theirs { font-size: 1.15rem }
 
 svg { display: block; width: 100%; height: 2.9rem }
 .hidden-part { fill: #c5d3ea0f }

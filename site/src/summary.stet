@@ -4,6 +4,7 @@ import icons { Icon }
 import extra/data_table
 import ./challenge { tidy_name }
 import ./game
+import ./race { Race }
 import ./ribbon
 import ./round { preview_end, timeline_end }
 import ./route { Light }
@@ -13,10 +14,10 @@ import ./trip { perfect_total }
 import ./words
 
 // A row of the table. The cells are drawn from the guess itself, and these are what it sorts by.
-pub data Line { light: Int, street: Text, wait: Int, miss: Int, points: Int }
+pub data Line { light: Int, street: Text, wait: Int, miss: Int, points: Int, friend: Int? }
 pub Line is fields.Fields
 
-const columns: List<data_table.Column> = [
+const own_columns: List<data_table.Column> = [
   data_table.column("street", "Light", sortable: false, width: 150),
   data_table.column("ribbons", "How it played out", sortable: false, has_data: false),
   data_table.column("wait", "Wait", width: 110, numeric: true),
@@ -24,7 +25,12 @@ const columns: List<data_table.Column> = [
   data_table.column("points", "Points", width: 100, numeric: true),
 ]
 
-fn lines_of(guesses: [Guess]) -> List<Line> {
+fn columns_for(race: Race?) -> List<data_table.Column> {
+  friend = race?.friend else return own_columns
+  own_columns + [data_table.column("friend", friend, width: 130, numeric: true)]
+}
+
+fn lines_of(guesses: [Guess], race: Race?) -> List<Line> {
   var lines = List<Line>()
   for light, guess in guesses {
     street = Light.all[light].street
@@ -34,6 +40,7 @@ fn lines_of(guesses: [Guess]) -> List<Line> {
       wait: guess.round.wait(),
       miss: guess.miss(),
       points: guess.points(),
+      friend: race.map(run => Int(run.their_points[light])),
     })
   }
 
@@ -41,14 +48,16 @@ fn lines_of(guesses: [Guess]) -> List<Line> {
 }
 
 pub view Summary() {
-  live table =
-    data_table.table(lines_of(game.guesses), line => "{line.light}", columns, is_paged: false)
+  live lines = lines_of(game.guesses, game.race)
+  live columns = columns_for(game.race)
+  live table = data_table.table(@lines, line => "{line.light}", @columns, is_paged: false)
 
   <section class="summary">
     <div class="top">
       <p class="final"><b>"{game.total}"</b> " of {perfect_total}"</p>
       <div class="standing">
         <h2 tabindex="-1" autofocus>"Home at last. {words.rank(game.total)}."</h2>
+        if game.race is some(race) { <p class="race">{words.outcome(race)}</p> }
         <p>{game.standing}</p>
       </div>
       <div class="row">
@@ -59,7 +68,7 @@ pub view Summary() {
     <data_table.Table table={@table} label="Your lights">
       view cell(line, field) {
         if game.guesses.get(line.light) is some(guess) {
-          <Cell street={line.street} guess={guess} field={field}/>
+          <Cell line={line} guess={guess} field={field}/>
         }
       }
     </data_table.Table>
@@ -86,12 +95,13 @@ view Sharing() {
   </button>
 }
 
-view Cell(street: Str, guess: Guess, field: Str) {
+view Cell(line: Line, guess: Guess, field: Str) {
   match field {
-    "street" => <span class="street-name">{street}</span>
+    "street" => <span class="street-name">{line.street}</span>
     "ribbons" => <Miniature guess={guess}/>
     "wait" => <span class="wait">{words.seconds(guess.round.wait())}</span>
     "miss" => <span class="miss">{words.miss(guess)}</span>
+    "friend" => if line.friend is some(points) { <span class="theirs">"{points}"</span> }
     else => <b class="scored" data-grade={grade(guess.points()).name}>"{guess.points()}"</b>
   }
 }

@@ -1,5 +1,6 @@
 // The page's figures and sentences.
 import ./challenge { Challenge }
+import ./race { Race }
 import ./rhythm { Rhythm, ms_per_tick }
 import ./round { Round, preview_end }
 import ./score { Guess, grade }
@@ -79,6 +80,21 @@ pub fn boast(trip: Trip) -> Text {
 
 pub fn dare(challenge: Challenge) -> Text {
   "{challenge.sender()} scored {challenge.total()} on route {challenge.route}."
+}
+
+// How the race stands at the light that has just been scored.
+pub fn race_so_far(race: Race) -> Text {
+  latest = race.their_points.last() else panic("no light has been scored")
+  got = "{race.friend} got {latest}."
+  if race.lead() == 0 { return "{got} You're level." }
+  leader = if race.lead() > 0 { "You lead" } else { "{race.friend} leads" }
+  "{got} {leader} by {race.lead().abs()}."
+}
+
+pub fn outcome(race: Race) -> Text {
+  (own, theirs) = (race.own_total, race.their_total())
+  if race.lead() == 0 { return "It's a tie, at {own}." }
+  if race.lead() > 0 { "You win, {own} to {theirs}." } else { "{race.friend} wins, {theirs} to {own}." }
 }
 
 pub fn standing(trip: Trip, earlier_best: Int?) -> Text {
