@@ -37,7 +37,7 @@ const total_prefix = "total/"
 
 // What the best total was before the latest trip ended.
 var earlier_best: Total? = none
-pub live standing = words.standing(@trip, @earlier_best)
+pub live standing = words.standing(@trip, @session.is_looking_back, @earlier_best)
 
 pub live guesses = @trip.guesses()
 pub live total = @trip.total()
@@ -122,14 +122,27 @@ pub fn carry_on(route: Route) {
   if @session.trip.is_finished() and not was_finished { count_trip() }
 }
 
+pub fn see_who_won(route: Route) {
+  if @session.look_back(route, logbook.first_try_at(route), challenge_at(route)) {
+    read_best()
+  } else {
+    update_title()
+  }
+}
+
 // Leaves a light that has turned green, for the next one or for home.
 pub fn drive_on() {
   if not @session.arrive_home() {
     act(:drive_on)
   } else if @trip.is_replay {
-    @best_total.read_again()
-    @earlier_best = best.so_far(@best_total.value, saved_totals())
+    read_best()
   }
+}
+
+// Finds the best for the summary of a trip that doesn't count.
+fn read_best() {
+  @best_total.read_again()
+  @earlier_best = best.so_far(@best_total.value, saved_totals())
 }
 
 fn record_marks() {

@@ -30,6 +30,9 @@ pub view Invitation() {
       if game.offer is :carry_on(route, _) {
         <button on.click={game.take_new_route()}>"Take a new route"</button>
         <button class="primary" autofocus on.click={game.carry_on(route)}>"Carry on"</button>
+      } else if game.offer is :replay(route) and game.dare is not none {
+        <button on.click={game.start()}>"Start driving"</button>
+        <button class="primary" autofocus on.click={game.see_who_won(route)}>"See who won"</button>
       } else {
         <button class="primary" autofocus on.click={game.start()}>"Start driving"</button>
       }

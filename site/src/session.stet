@@ -15,6 +15,8 @@ pub type Session {
   pub readonly trip: Trip,
   // What the trip is racing. Other files only get the part of it that `race` gives.
   challenge: Challenge? = none,
+  // Whether the summary is of a first try that was finished on an earlier visit.
+  pub readonly is_looking_back: Bool = false,
   pub readonly is_help_open: Bool = false,
 }
   // The summary comes only after seven scored lights, and no trip begins behind the title screen.
@@ -62,6 +64,14 @@ pub fn Session.carry_on(
 
   if @screen != :title or not first_try.is_under_way() { return false }
   self = Session { screen: :driving, trip: Trip.resumed(route, first_try.marks), challenge }
+  true
+}
+
+// Leaves the title screen for the summary of a finished first try.
+pub fn Session.look_back(edit self, route: Route, first_try: FirstTry, challenge: Challenge?) -> Bool {
+  if @screen != :title or not first_try.is_finished { return false }
+  trip = Trip.resumed(route, first_try.marks)
+  self = Session { screen: :home, trip, challenge, is_looking_back: true }
   true
 }
 

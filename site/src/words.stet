@@ -94,16 +94,21 @@ pub fn race_so_far(race: Race) -> Text {
 pub fn outcome(race: Race) -> Text {
   (own, theirs) = (race.own_total, race.their_total())
   if race.lead() == 0 { return "It's a tie, at {own}." }
-  if race.lead() > 0 { "You win, {own} to {theirs}." } else { "{race.friend} wins, {theirs} to {own}." }
+  if race.lead() > 0 {
+    "You win, {own} to {theirs}."
+  } else {
+    "{race.friend} wins, {theirs} to {own}."
+  }
 }
 
-pub fn standing(trip: Trip, earlier_best: Int?) -> Text {
-  if not trip.is_replay {
+pub fn standing(trip: Trip, is_looking_back: Bool, earlier_best: Int?) -> Text {
+  if not trip.is_replay and not is_looking_back {
     return "Route {trip.route}. {record(trip.total(), earlier_best)}"
   }
 
-  best = earlier_best else return "Route {trip.route}, a replay."
-  "Route {trip.route}, a replay. Your best is {best}."
+  heading = if trip.is_replay { "Route {trip.route}, a replay." } else { "Route {trip.route}." }
+  best = earlier_best else return heading
+  "{heading} Your best is {best}."
 }
 
 // How a total stands beside the best from earlier trips, if there were any.
