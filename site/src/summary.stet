@@ -10,7 +10,7 @@ import ./round { preview_end, timeline_end }
 import ./route { Light }
 import ./score { Guess, grade }
 import ./share
-import ./trip { perfect_total }
+import ./trip { light_count, perfect_total }
 import ./words
 
 // A row of the table. The cells are drawn from the guess itself, and these are what it sorts by.
@@ -54,7 +54,9 @@ pub view Summary() {
 
   <section class="summary">
     <div class="top">
-      <p class="final"><b>"{game.total}"</b> " of {perfect_total}"</p>
+      <p class="final" data-grade={grade(game.total / light_count).name}>
+        <b>"{game.total}"</b> " of {perfect_total}"
+      </p>
       <div class="standing">
         <h2 tabindex="-1" autofocus>"Home at last. {words.rank(game.total)}."</h2>
         if game.race is some(race) { <p class="race">{words.outcome(race)}</p> }

@@ -1,5 +1,7 @@
-import test_tabs { css }
-import ./driver { attribute_of, drive_home, meetings, play_light, start_driving, text_of }
+import test_tabs { css, open_tab }
+import ./driver {
+  attribute_of, drive_home, meetings, play_light, skip_to_summary, start_driving, text_of,
+}
 
 with test_tabs
 
@@ -58,4 +60,18 @@ test "a worse trip leaves the best total alone, even if another tab set it on th
   expect text_of(tab, ".final") == "100 of 700"
   expect text_of(tab, ".standing p") == "Route 7. Your best is 650."
   expect tab.stored(:local, "best-total") == "650"
+}
+
+test "the total has the color of a light with the average points" {
+  (marks, total, color) = each(
+    ([290, 417, 453, 453, 345, 397, 431], 700, "exact"),
+    ([290, 417, 453, 453, 345, 401, 161], 596, "close"),
+    ([290, 417, 453, 453, 345, 404, 161], 594, "near"),
+    ([290, 417, 161, 161, 161, 161, 161], 200, "wide"),
+    ([161, 161, 161, 161, 161, 161, 161], 0, "lost"),
+  )
+  tab = open_tab("/?route=7")
+  skip_to_summary(tab, marks)
+  expect text_of(tab, ".final") == "{total} of 700"
+  expect attribute_of(tab, ".final", "data-grade") == color
 }

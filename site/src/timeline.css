@@ -90,7 +90,9 @@
 .flag.meeting span { top: 100% }
 
 .axis { position: relative; height: 1.6rem; color: var(--dim); font-size: 0.75rem }
-.axis span { position: absolute; top: 0.2rem; white-space: nowrap }
+.axis span { position: absolute; top: 0.2rem; translate: -50%; white-space: nowrap }
+.axis span:first-child { translate: 0 }
+.axis span:last-child { translate: -100% }
 .axis .covered { visibility: hidden }
 
 @media (max-width: 40rem), (max-height: 32rem) {

@@ -100,9 +100,7 @@ view Axis() {
     for tick in 0..=timeline_end by label_spacing {
       along = percent_along(F64(tick))
       is_covered = game.guess is some(guess) and (tick - guess.round.meeting).abs() < label_spacing
-      <span class.covered={is_covered} style.left="{along}%" style.translate="{-along}%">
-        "{tick / ticks_per_second} s"
-      </span>
+      <span class.covered={is_covered} style.left="{along}%">"{tick / ticks_per_second} s"</span>
     }
   </div>
 }

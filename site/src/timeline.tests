@@ -42,8 +42,17 @@ fn second_at(tab: BrowserTab, selector: Str) -> F64 {
 test "the axis is labeled in seconds, and the mist starts where the preview ends" {
   tab = start_driving()
   expect text_of(tab, ".axis span") == "0 s | 4 s | 8 s | 12 s | 16 s | 20 s | 24 s"
-  expect second_at(tab, ".axis span:nth-child(6)").is_near(20.0, 0.6)
   expect second_at(tab, ".mist").is_near(8.0, 0.02)
+}
+
+test "each label is centered on its time, but for the two ends, which stay on the axis" {
+  tab = start_driving()
+  tab.resize(each(320, 1280), 800)
+  track = tab.bounding_box(css(".track"))
+  for i, share in [0.0, 0.5, 0.5, 0.5, 0.5, 0.5, 1.0] {
+    label = tab.bounding_box(css(".axis span:nth-child({i + 1})"))
+    expect (label.x + share * label.width).is_near(track.x + track.width * F64(i) / 6.0, 0.5)
+  }
 }
 
 test "the ribbons appear once the mark is in, and are traced at the pace of the wait" {
