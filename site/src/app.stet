@@ -22,7 +22,11 @@ with Speaker = WebAudio {}
 // These cover every handler and task. Nothing writes to the browser's storage but the remembering
 // of first marks, challenges and the player's name, the counting of a trip and the sound switch.
 claim never uses Storage.set except [
-  logbook.add_marks, logbook.save_challenge, share.save_name, game.save_best, sound.toggle_mute,
+  logbook.add_marks,
+  logbook.save_challenge,
+  share.save_name,
+  game.save_best,
+  sound.toggle_mute,
 ]
 
 // No light is scored except by way of `act` or `carry_on`, which count the trip at its last light.

@@ -69,7 +69,8 @@ pub var offer = find_offer()
 var offered_challenge = find_challenge()
 pub live dare = @offered_challenge.map(offered => words.dare(offered))
 
-// Another tab may save something while the title screen is up, and so may the recovery from a crash.
+// Another tab may save something while the title screen is up, and so may the recovery from a
+// crash.
 live other_tries = storage.watch(logbook.prefix, on.outside_change: update_title())
 live other_challenges = storage.watch(logbook.challenge_prefix, on.outside_change: update_title())
 
@@ -77,7 +78,9 @@ task remember_challenge {
   if linked_challenge() is some(linked) { logbook.save_challenge(linked) }
 }
 
-fn update_title() { (@offer, @offered_challenge) = (find_offer(), find_challenge()) }
+fn update_title() {
+  (@offer, @offered_challenge) = (find_offer(), find_challenge())
+}
 
 fn find_offer() -> Offer {
   linked = linked_route()
@@ -108,7 +111,9 @@ fn linked_route() -> Route? {
 fn random_route() -> Route { 1 + Random.below(last_route) }
 
 // With no link the route is a random one, which has no race.
-pub fn start() { @session.start(if linked_route() is none { none } else { challenge_at(@trip.route) }) }
+pub fn start() {
+  @session.start(if linked_route() is none { none } else { challenge_at(@trip.route) })
+}
 
 pub fn carry_on(route: Route) {
   claim if old @session.trip.guesses().size < 7 and @session.trip.guesses().size == 7 {
@@ -118,7 +123,10 @@ pub fn carry_on(route: Route) {
   was_finished = @session.trip.is_finished()
 
   // A tab that was frozen may have missed the news that this try is over.
-  if not @session.carry_on(route, logbook.first_try_at(route), challenge_at(route)) { update_title() }
+  if not @session.carry_on(route, logbook.first_try_at(route), challenge_at(route)) {
+    update_title()
+  }
+
   if @session.trip.is_finished() and not was_finished { count_trip() }
 }
 
@@ -132,11 +140,7 @@ pub fn see_who_won(route: Route) {
 
 // Leaves a light that has turned green, for the next one or for home.
 pub fn drive_on() {
-  if not @session.arrive_home() {
-    act(:drive_on)
-  } else if @trip.is_replay {
-    read_best()
-  }
+  if not @session.arrive_home() { act(:drive_on) } else if @trip.is_replay { read_best() }
 }
 
 // Finds the best for the summary of a trip that doesn't count.

@@ -72,7 +72,10 @@ view Lines(title: Str, race: Text? = none, children: view()) {
 
 view Result(guess: Guess) {
   <p class="points" data-grade={grade(guess.points()).name}><b>"{guess.points()}"</b> " points"</p>
-  <Lines title={grade(guess.points()).headline} race={game.race.map(race => words.race_so_far(race))}>
+  <Lines
+    title={grade(guess.points()).headline}
+    race={game.race.map(race => words.race_so_far(race))}
+  >
     "{words.verdict(guess)} {words.lesson(guess.round)}"
   </Lines>
 }

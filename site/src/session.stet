@@ -68,7 +68,12 @@ pub fn Session.carry_on(
 }
 
 // Leaves the title screen for the summary of a finished first try.
-pub fn Session.look_back(edit self, route: Route, first_try: FirstTry, challenge: Challenge?) -> Bool {
+pub fn Session.look_back(
+  edit self,
+  route: Route,
+  first_try: FirstTry,
+  challenge: Challenge?,
+) -> Bool {
   if @screen != :title or not first_try.is_finished { return false }
   trip = Trip.resumed(route, first_try.marks)
   self = Session { screen: :home, trip, challenge, is_looking_back: true }
