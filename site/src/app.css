@@ -18,6 +18,17 @@
   .car { border-inline: none; border-radius: 0 }
 }
 
+/* On a phone that's upright, the timeline takes the room that's left, and the picture gives way if
+   there's too little. The header is 3rem high. */
+@media (max-width: 32rem) {
+  .car:has(:global(.scene)) {
+    display: grid;
+    grid-template: minmax(37vw, 69vw) 1fr max-content / 100%;
+    height: calc(100dvh - 3rem);
+    overflow: visible;
+  }
+}
+
 /* On a phone that's held sideways, the timeline goes beside the picture. */
 @media (max-height: 32rem) and (min-width: 40rem) {
   .car:has(:global(.scene)) { display: grid; grid-template-columns: 1fr 2fr; align-items: center }

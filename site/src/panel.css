@@ -23,7 +23,7 @@
 
 @media (max-width: 40rem), (max-width: 50rem) and (orientation: portrait) {
   .panel { flex-direction: column; align-items: stretch; gap: 0.5rem; padding: 0.75rem 1rem }
-  .message { align-items: start; gap: 0.5rem; min-height: 6.5rem }
+  .message { align-items: start; gap: 0.5rem; min-height: clamp(6.5rem, 15.5dvh, 9rem) }
   .message h2 { font-size: 1.15rem }
   .buttons { justify-content: end; gap: 0.35rem }
   .buttons .ghost { margin-right: auto; padding-inline: 0.25rem }

@@ -96,11 +96,13 @@
 .axis .covered { visibility: hidden }
 
 @media (max-width: 40rem), (max-height: 32rem) {
-  .timeline { padding: 0.5rem 1rem 0 }
+  .timeline { display: flex; flex-direction: column; padding: 0.5rem 1rem 0 }
   .legend { gap: 0 0.6rem; font-size: min(0.75rem, 3vw) }
-  .track { height: 5.5rem; margin-top: 1.6rem }
-  .strikes { stroke-width: 2 }
+  .track { flex: auto; height: 5.5rem; margin-top: 1.6rem }
   .bead { stroke-width: 8 }
+
+  /* A tick is thinner than a strike here, so without lanes close strikes would hide each other. */
+  .strikes { stroke-width: 2; transform: translateY(calc(-1 * var(--lift))) scaleY(var(--squeeze)) }
 
   /* The meeting's label is too wide here to fit between the axis's. */
   .track:has(.meeting) + .axis { visibility: hidden }

@@ -9,6 +9,7 @@ import ./words
 // The drawing is stretched to fit, so that across it one unit is one tick. Its ground is at y = 0.
 const sky = 100
 const underground = 26
+const lane_gap = 4
 
 const label_spacing = 4 * ticks_per_second
 
@@ -57,8 +58,8 @@ view Drawing() {
   >
     <clipPath id="so-far"><rect y={-sky} width={@playhead} height={sky + underground}/></clipPath>
     <line class="ground" x2={timeline_end}/>
-    for track in game.tracks {
-      <Strikes part={track.part} ticks={track.strikes}/>
+    for lane, track in game.tracks {
+      <Strikes part={track.part} ticks={track.strikes} lane={lane}/>
       if track.ribbon is some(rhythm) { <Ribbon part={track.part} rhythm={rhythm}/> }
     }
   </svg>
@@ -75,8 +76,15 @@ view Ribbon(part: Part, rhythm: Rhythm) {
   }
 }
 
-view Strikes(part: Part, ticks: [Int]) {
-  <g class="strikes {part.name}">
+// On a phone, the style sheet squeezes each rhythm's strikes into a lane. Lane 0 is the top one.
+view Strikes(part: Part, ticks: [Int], lane: Int) {
+  live lane_height = (sky - lane_gap) / game.tracks.size
+
+  <g
+    class="strikes {part.name}"
+    style.--lift="{(game.tracks.size - 1 - lane) * @lane_height}px"
+    style.--squeeze={F64(@lane_height - lane_gap) / F64(height_of(part))}
+  >
     for tick in ticks { <line x1={tick} x2={tick} y2={-height_of(part)}/> }
   </g>
 }
