@@ -54,6 +54,7 @@ view Page() {
       }
     </main>
     if game.is_help_open { <Help/> }
-    <toasts.ToastList/>
+    // A toast may hold a long link that couldn't be copied.
+    <toasts.ToastList style.overflow-wrap="anywhere"/>
   </div>
 }

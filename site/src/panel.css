@@ -6,6 +6,7 @@
   min-height: 6.25rem;
   padding: 0.5rem 1.5rem;
   border-top: 1px solid var(--rule);
+  background: var(--dash);
 }
 
 .message { display: flex; align-items: center; gap: 1.25rem }
@@ -33,6 +34,7 @@
 @media (max-width: 22rem) { .buttons .ghost :global(svg) { display: none } }
 
 @media (max-height: 32rem) {
-  .panel { grid-column: 1 / -1 }
+  .panel { grid-column: 1 / -1; padding-inline: 1rem }
+  .message:has(.race) { gap: 0.5rem; line-height: 1.3 }
   .message h2 { font-size: 1.15rem }
 }

@@ -6,6 +6,8 @@ import ./trip { light_count }
 import ./words
 
 pub view Invitation() {
+  live is_race_over = game.offer is :replay(_) and game.dare is not none
+
   <section class="panel">
     <div class="message">
       <div>
@@ -19,6 +21,8 @@ pub view Invitation() {
           <Lines title="Route {route}, {lights_behind} of {light_count} lights behind you.">
             "Pick up at your last result, with all of your points so far."
           </Lines>
+        } else if @is_race_over {
+          <h2>"You're both home"</h2>
         } else {
           <Lines title="Seven red lights between you and home">
             "Watch the rhythms drift apart. When the glass fogs over, call the moment when they'll next land together."
@@ -30,7 +34,7 @@ pub view Invitation() {
       if game.offer is :carry_on(route, _) {
         <button on.click={game.take_new_route()}>"Take a new route"</button>
         <button class="primary" autofocus on.click={game.carry_on(route)}>"Carry on"</button>
-      } else if game.offer is :replay(route) and game.dare is not none {
+      } else if game.offer is :replay(route) and @is_race_over {
         <button on.click={game.start()}>"Start driving"</button>
         <button class="primary" autofocus on.click={game.see_who_won(route)}>"See who won"</button>
       } else {

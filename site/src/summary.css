@@ -11,6 +11,9 @@
 .top button, .top input { min-height: 2.75rem }
 .top .primary { font-weight: 650 }
 
+/* A friend's name wraps in its column's heading, where the table would cut it short. */
+.summary :global(th:last-child *) { height: auto; text-align: end; white-space: normal; overflow-wrap: anywhere }
+
 .street-name { font-weight: 600 }
 .street-name, .wait, .miss { white-space: nowrap }
 .scored { color: var(--grade); font-size: 1.15rem }

@@ -1,0 +1,81 @@
+// The screens of a race fit a phone either way up, or a tablet, with the longest name.
+import test_tabs { BrowserTab, css, open_tab }
+import ./driver { fair_marks, play_light, store_first_try, wait_for_fog }
+
+with test_tabs
+
+const sizes = [(320, 640), (360, 640), (390, 844), (667, 375), (700, 900), (844, 390)]
+
+fn open_challenge(route: Int, letter: Str) -> BrowserTab {
+  tab = open_tab("/?route={route}&from={letter.repeat(20)}&beat=100-100-100-100-100-100-100")
+  tab.set_frame_rate(5)
+  tab
+}
+
+fn expect_to_fit(tab: BrowserTab) {
+  for (width, height) in sizes {
+    tab.resize(width, height)
+    buttons = tab.bounding_boxes(css(".buttons button"))
+    lines = tab.bounding_boxes(css(".message p, .message h2"))
+    for box in buttons + lines + [tab.bounding_box(css(".race"))] {
+      expect box.x >= 12.0 and box.x + box.width <= F64(width) and box.y + box.height <= F64(height)
+    }
+
+    expect not lines.any(line => buttons.any(button => line.overlaps(button)))
+    expect not tab.overflows_horizontally(css("html"))
+  }
+}
+
+test "each title screen with a challenge fits, even under a warning" {
+  set_time_limit(3m)
+  tab = open_challenge(99999, each("W", "🐕"))
+  tab.visit("/?route=99999&beat=")
+  expect_to_fit(tab)
+
+  tab.store(:unsent, "first-try/99999", `{"marks":[300],"is_finished":false}`)
+  tab.store(:unsent, "first-try/latest", "99999")
+  tab.visit("/?route=0")
+  expect tab.is_visible("Carry on")
+  expect_to_fit(tab)
+
+  finished = `{"marks":[300,400,400,400,340,400,400],"is_finished":true}`
+  tab.store(:unsent, "first-try/99999", finished)
+  tab.visit("/?route=99999&beat=")
+  expect tab.is_visible("See who won")
+  expect_to_fit(tab)
+}
+
+test "the longest result fits, and the main button keeps its spot on a phone that's upright" {
+  set_time_limit(3m)
+  tab = open_challenge(7, each("W", "🐕"))
+  tab.resize(320, 640)
+  store_first_try(tab, [161, 161])
+  for label in ["Carry on", "Drive on"] { tab.click(label) }
+  wait_for_fog()
+  spot = tab.bounding_box("Lock it in")
+  play_light(tab, 161)
+  expect tab.bounding_box("Drive on").y.is_near(spot.y, 0.5)
+  expect_to_fit(tab)
+}
+
+test "a race's summary fits across, with the whole name" {
+  set_time_limit(3m)
+  letter = each("W", "🐕")
+  tab = open_challenge(7, letter)
+  store_first_try(tab, fair_marks, is_finished: true)
+  tab.click("See who won")
+  tab.type("Your name", letter.repeat(20))
+  for (width, height) in sizes {
+    tab.resize(width, height)
+    expect not tab.overflows_horizontally(css("html"))
+    for box in tab.bounding_boxes(css(".race, .top input, .top button, .theirs")) {
+      expect box.x >= 12.0 and box.x + box.width <= F64(width) - 12.0
+    }
+  }
+
+  // The last size is wide enough for a row of headings.
+  heading = tab.bounding_box(css("th:last-child"))
+  for box in tab.bounding_boxes(css("th:last-child *")) { expect box.height <= heading.height }
+  expect heading.height > 40.0
+    and not tab.overflows_horizontally(css("th:last-child button > span"))
+}
