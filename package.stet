@@ -11,4 +11,8 @@ limits site
   only site/src/session may use site/src/trip.Trip.resumed
   only site/src/game may use site/src/session.Session.new
 
+  // A view that could read a challenge could show a light's points before the player's own.
+  only site/src/game may use site/src/challenge.Challenge.read
+  only site/src/game may use site/src/logbook.challenge_at
+
 ui site/

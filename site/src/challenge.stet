@@ -26,11 +26,15 @@ pub data Challenge { route: Route, name: Text, points: List<Points> }
 pub Challenge is Json { is_saved = true }
 
 fn is_scorecard(points: [Points]) -> Bool {
+  claim result == (points.size == 7 and every scored in points { scored % 2 == 0 })
+
   points.size == light_count and points.all(scored => scored % 2 == 0)
 }
 
 // Takes a link's `from` and `beat`, and returns none if `beat` is damaged.
 pub fn Challenge.read(route: Route, from: Str, beat: Str) -> Challenge? {
+  claim if result is some(challenge) { challenge.route == route }
+
   var points = List<Points>()
   for number in beat.split('-') { points.push(try Points.of(try number.parse_digits(10))) }
   if not is_scorecard(points) { return none }

@@ -131,6 +131,8 @@ pub fn carry_on(route: Route) {
 }
 
 pub fn see_who_won(route: Route) {
+  claim never uses Storage.set
+
   if @session.look_back(route, logbook.first_try_at(route), challenge_at(route)) {
     read_best()
   } else {

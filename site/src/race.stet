@@ -7,6 +7,15 @@ pub data Race { friend: Text, their_points: List<Points>, own_total: Total }
 
 // A race is between first tries, so a replay has none.
 pub fn Race.between(trip: Trip, challenge: Challenge) -> Race? {
+  claim (result is none) == trip.is_replay
+
+  // It has the friend's points at just the lights where the player has a result.
+  claim if result is some(race) {
+    race.their_points.size == trip.guesses().size
+      and challenge.points.starts_with(race.their_points)
+      and race.own_total == trip.total()
+  }
+
   if trip.is_replay { return none }
   Race {
     friend: challenge.sender(),
@@ -18,4 +27,8 @@ pub fn Race.between(trip: Trip, challenge: Challenge) -> Race? {
 pub fn Race.their_total(self) -> Int { @their_points.sum(scored => Int(scored)) }
 
 // It's below zero if the friend is ahead.
-pub fn Race.lead(self) -> Int { @own_total - @their_total() }
+pub fn Race.lead(self) -> Int {
+  claim result == @own_total - @their_points.sum(scored => Int(scored))
+
+  @own_total - @their_total()
+}

@@ -4,7 +4,7 @@ import ./first_try { FirstTry }
 import ./race { Race }
 import ./round { HiddenTick }
 import ./route { Route }
-import ./score { Points }
+import ./score { Guess, Points }
 import ./trip { Step, Trip, light_count }
 
 pub type Screen = title | driving | home
@@ -27,6 +27,12 @@ pub type Session {
   claim every method {
     if old @screen == :driving { carries_on(old @trip, @trip) }
   }
+  // A trip races the challenge that it set off with, and there's no race behind the title screen.
+  claim every method {
+    if old @screen == :driving { @challenge == old @challenge }
+  }
+  claim if @screen == :title { @challenge is none }
+  claim if @is_looking_back { @screen == :home and not @trip.is_replay }
 
 spec fn carries_on(was: Trip, now: Trip) -> Bool {
   now.route == was.route
@@ -44,6 +50,7 @@ pub fn Session.new(route: Route) -> Session {
 pub fn Session.start(edit self, challenge: Challenge?) {
   claim @trip == old @trip
   claim @screen == if old @screen == :home { Screen.home } else { Screen.driving }
+  claim @challenge == if old @screen == :title { challenge } else { old @challenge }
 
   if @screen == :title { (@screen, @challenge) = (Screen.driving, challenge) }
 }
@@ -57,7 +64,9 @@ pub fn Session.carry_on(
 ) -> Bool {
   claim result == (old @screen == :title and first_try.marks.size > 0 and not first_try.is_finished)
   claim if result {
-    @screen == :driving and @trip == Trip.resumed(route, first_try.marks)
+    @screen == :driving
+      and @trip == Trip.resumed(route, first_try.marks)
+      and @challenge == challenge
   } else {
     self == old self
   }
@@ -74,6 +83,16 @@ pub fn Session.look_back(
   first_try: FirstTry,
   challenge: Challenge?,
 ) -> Bool {
+  claim result == (old @screen == :title and first_try.is_finished)
+  claim if result {
+    @screen == :home
+      and @is_looking_back
+      and @trip == Trip.resumed(route, first_try.marks)
+      and @challenge == challenge
+  } else {
+    self == old self
+  }
+
   if @screen != :title or not first_try.is_finished { return false }
   trip = Trip.resumed(route, first_try.marks)
   self = Session { screen: :home, trip, challenge, is_looking_back: true }
@@ -121,7 +140,7 @@ pub fn Session.arrive_home(edit self) -> Bool {
 
 pub fn Session.take_new_route(edit self, route: Route) {
   claim if old @screen != :driving {
-    @screen == :driving and @trip == Trip(route)
+    @screen == :driving and @trip == Trip(route) and @challenge is none
   } else {
     self == old self
   }
@@ -129,10 +148,32 @@ pub fn Session.take_new_route(edit self, route: Route) {
   if @screen != :driving { self = Session { screen: :driving, trip: Trip(route) } }
 }
 
-pub fn Session.race(self) -> Race? { Race.between(@trip, try @challenge) }
+pub fn Session.race(self) -> Race? {
+  claim (result is none) == (@challenge is none or @trip.is_replay)
+  claim if @challenge is some(challenge) { result == Race.between(@trip, challenge) }
+
+  Race.between(@trip, try @challenge)
+}
 
 // What to challenge a friend with. A replay sends the first try's points, if that has every mark.
 pub fn Session.points_to_send(self, first_try: FirstTry) -> List<Points>? {
+  claim (result is none) == (@screen != :home or (@trip.is_replay and first_try.marks.size < 7))
+  claim if result is some(points) and not @trip.is_replay {
+    every i, guess in @trip.guesses() { points[i] == guess.points() }
+  }
+
+  // Nothing that a replay scored gets into the link.
+  claim if result is some(points) and @trip.is_replay {
+    every i, mark in first_try.marks {
+      points[i] == Guess { round: @trip.guesses()[i].round, mark }.points()
+    }
+  }
+
+  // No link is sent that a friend's page would call damaged.
+  claim if result is some(points) {
+    points.size == 7 and every scored in points { scored % 2 == 0 }
+  }
+
   if @screen != :home { return none }
   if not @trip.is_replay { return @trip.points() }
   if first_try.marks.size < light_count { return none }
