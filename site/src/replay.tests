@@ -1,8 +1,9 @@
 // Only a first try counts toward the best.
 import random
-import test_tabs { BrowserTab }
+import test_tabs { BrowserTab, open_tab }
 import ./driver {
-  drive_home, fair_marks, lock_in_at, meetings, play_light, start_driving, text_of, wait_for_fog,
+  drive_home, fair_marks, lock_in_at, meetings, play_light, shared_link, start_driving, text_of,
+  wait_for_fog,
 }
 
 with test_tabs
@@ -87,32 +88,61 @@ test "a replay's summary has the newest best, wherever that's kept" {
   expect tab.stored(:local, "best-total") == "{in_slot}"
 }
 
+// A challenge with the same points at every light.
+data Friend { name: Text, points: Int }
+
 // One tab's trip, as README.md describes it.
-data Driver { tab: BrowserTab, marks: List<Int> = [], is_replay: Bool = false }
-
-fn total_on_route_7(marks: [Int]) -> Int {
-  var total = 0
-  for i, mark in marks {
-    total += max(0, 100 - 2 * (100 * (mark - meetings[i]).abs()).ceil_div(meetings[i] - 160))
-  }
-
-  total
+data Driver {
+  tab: BrowserTab,
+  marks: List<Int> = [],
+  is_replay: Bool = false,
+  friend: Friend? = none,
 }
 
-test "however two tabs play and reload, the best can only be the total of the first marks" {
+fn points_on_route_7(marks: [Int]) -> List<Int> {
+  List.filled_by(marks.size, i => {
+    max(0, 100 - 2 * (100 * (marks[i] - meetings[i]).abs()).ceil_div(meetings[i] - 160))
+  })
+}
+
+fn total_on_route_7(marks: [Int]) -> Int { points_on_route_7(marks).sum() }
+
+fn race_told_to(driver: Driver, first_marks: [Int]) -> Text {
+  friend = driver.friend else return ""
+  if driver.is_replay { return "" }
+  lights = driver.marks.size
+  (own, theirs) = (total_on_route_7(first_marks[..lights]), friend.points * lights)
+  got = "{friend.name} got {friend.points}."
+  if own > theirs { return "{got} You lead by {own - theirs}." }
+  if own < theirs { "{got} {friend.name} leads by {theirs - own}." } else { "{got} You're level." }
+}
+
+fn open_challenge(friend: Friend) {
+  beat = List.filled_by(7, _ => "{friend.points}").join("-")
+  open_tab("/?route=7&from={friend.name}&beat={beat}").close()
+}
+
+test "however two tabs play and reload, only the first marks make the best, a race or a link" {
   set_time_limit(10m)
   var rng = random.new(each(1, 2, 3))
   var drivers = [Driver { tab: start_driving() }, Driver { tab: start_driving() }]
   for driver in drivers { driver.tab.set_frame_rate(5) }
   var first_marks = List<Int>(), has_counted = false
+  var latest: Friend? = none, challenges = random.new(9)
   while not has_counted {
+    if challenges.below(2) == 0 {
+      friend = Friend { name: "F{challenges.below(100)}", points: 74 + 2 * challenges.below(10) }
+      open_challenge(friend)
+      latest = friend
+    }
+
     edit driver = drivers[rng.below(2)]
     (tab, light) = (driver.tab, driver.marks.size)
     if light == 7 or (not first_marks.is_empty() and rng.below(4) == 0) {
       tab.reload()
       expect tab.is_visible("Route 7, {first_marks.size} of 7 lights behind you.")
       tab.click("Carry on")
-      driver = Driver { tab, marks: first_marks }
+      driver = Driver { tab, marks: first_marks, friend: latest }
     } else {
       if light > 0 { tab.click("Drive on") }
       mark = meetings[light] - rng.below(40)
@@ -122,9 +152,22 @@ test "however two tabs play and reload, the best can only be the total of the fi
     }
 
     expect text_of(tab, ".total") == "Score {total_on_route_7(driver.marks)}"
+    expect text_of(tab, ".race") == race_told_to(driver, first_marks)
     has_counted = driver.marks.size == 7 and not driver.is_replay
     expect has_no_best(tab) != has_counted
   }
 
   expect drivers[0].tab.stored(:local, "best-total") == "{total_on_route_7(first_marks)}"
+
+  // Both tabs get home, one of them perhaps with exact marks, and send the same link.
+  beat = points_on_route_7(first_marks).map(points => "{points}").join("-")
+  for driver in drivers {
+    for light in driver.marks.size..7 {
+      if light > 0 { driver.tab.click("Drive on") }
+      play_light(driver.tab, meetings[light])
+    }
+
+    driver.tab.click("Head home")
+    expect shared_link(driver.tab) == "/?route=7&beat={beat}"
+  }
 }
