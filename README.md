@@ -115,21 +115,36 @@ These are proved, for every input:
 - **Counting a trip never lowers the best total,** which becomes the greatest of the saved best, the
   earlier totals that were found and this one. Scoring the seventh light, or carrying on to it,
   calls `save_best` unless the trip is a replay. Nothing calls it for a replay or a shorter trip.
-  First marks and the sound switch are the page's only other ways to write to the browser's storage.
+  First marks, challenges, the name and the sound switch are the page's only other ways to write to
+  the browser's storage.
+- **A race goes no further than the player has.** It has the challenge's points at just the lights
+  that have been scored, and the lead is the player's total less their sum. A trip has a race just
+  when it has a challenge and isn't a replay.
+- **A trip keeps its challenge, and is played the same without it.** Starting or carrying on takes
+  the challenge that it's given, nothing swaps that on the way, and a new route has none. No deal,
+  mark or score in the trip depends on it. Finding the route's challenge is only tested.
+- **The points to send are the first try's.** They're the trip's own, or for a replay those of the
+  first marks that it's given, and none if one is missing. They're always seven even numbers.
+  Reading those marks and writing the link are only tested.
+- **"See who won" counts nothing.** It goes to the summary of just the first marks that it's given,
+  only if that try is finished, and writes nothing to storage.
 
 Where the proofs stop:
 
 - No claim says what a view draws, or that a button or a key asks for the right step. The views
   can't read a meeting before it's scored, since game.stet keeps the stop and the trip private and
   package.stet doesn't let them deal a round. But they do get the rhythms, to move the wipers by,
-  and could work a meeting out from those.
+  and could work a meeting out from those. Likewise they get only the race so far and the challenge's
+  total, though they could read the address.
 - The short functions in game.stet are only tested: that they pass each due sound on, that none
   replaces the whole session, that a tab counts its trip only once, and that `save_best` finds the
-  earlier totals and saves what it should. So is that the sound switch writes only its own setting.
+  earlier totals and saves what it should. So is that the sound switch writes only its own setting,
+  and that saving a name or a challenge spoils no first mark and no best.
 - What logbook.stet reads and writes is only tested, and so is that a trip is compared with the
   first try before its mark is added. So the promise that no reload or second tab gives a second go
-  that counts rests on tests too. In one of them, two tabs play and reload at random against a plain
-  model. A saved first try is checked at run time, as it's read.
+  that counts, races or is sent rests on tests too. In one of them, two tabs play and reload at
+  random against a plain model, while other tabs open challenges. A saved first try or challenge is
+  checked at run time, as it's read.
 - The saved best is checked at run time, as it's read. Anything but a whole number from 0 to 700
   is ignored, and the next trip replaces it. A crash or another tab can undo that save, so each
   total is also kept under a key of its own, in storage that Stet says outlasts a crash.
@@ -154,6 +169,12 @@ These are only tested:
 - The keys wherever the focus is, on the title screen, under the help and on the summary.
 - What the title screen says for each kind of link, and what a replay's summary and shared result
   say.
+- How a name is trimmed and cut, that a link reads back as the challenge that made it, and which
+  links and saved challenges are damaged.
+- What a race says at each result and in the summary, and that two challenges look alike until the
+  result of the first light at which they differ.
+- On a phone, each rhythm's strikes have a lane of their own, and a race's screens fit with the
+  longest name. The axis labels are centered, and the total is graded by its average.
 - Saved marks that are damaged, or that another tab has changed.
 - A saved best that's damaged, out of range, lost or changed by another tab, and storage that's full.
 
@@ -173,7 +194,7 @@ It's all in site/src.
 
 | Files | What they hold |
 |-|-|
-| rhythm, round, score, stop, trip, first_try, offer, session, best | The rules and their claims, with no vars or views |
+| rhythm, round, score, stop, trip, first_try, offer, challenge, race, session, best | The rules and their claims, with no vars or views |
 | route, demo | The seven lights and how each is dealt, and the title screen's round |
 | motion, ribbon, track, cue, words | What to draw, sound and say, as plain functions |
 | game, logbook, keys, sound, share | The page's state, its clock and its effects |
