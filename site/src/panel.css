@@ -13,7 +13,9 @@
 .message h2 { margin: 0; font-size: 1.4rem; line-height: 1.25 }
 .message p { margin: 0; color: var(--dim) }
 .message .notice { color: var(--signal); font-weight: 600 }
-.message .race { color: var(--ink); font-weight: 600; overflow-wrap: anywhere }
+
+/* A name with heaps of accents would otherwise be drawn over the timeline. */
+.message .race { overflow: clip; color: var(--ink); font-weight: 600; overflow-wrap: anywhere }
 
 .points { flex: none; min-width: 4rem; font-size: 0.75rem; text-align: center }
 .points b { display: block; color: var(--grade); font-size: 2.4rem; line-height: 1 }

@@ -2,7 +2,7 @@
 
 .top { display: flex; flex-wrap: wrap; align-items: center; gap: 1rem 1.75rem; margin-bottom: 1.25rem }
 .top p { margin: 0; color: var(--dim) }
-.top .race { color: var(--ink); font-size: 1.15rem; font-weight: 600; overflow-wrap: anywhere }
+.top .race { overflow: clip; color: var(--ink); font-size: 1.15rem; font-weight: 600; overflow-wrap: anywhere }
 .final b { color: var(--grade); font-family: var(--font-title); font-size: 4.25rem; line-height: 1 }
 .standing { flex: 1 1 14rem }
 .standing h2 { margin: 0; font-size: 1.4rem; outline: none }
