@@ -42,9 +42,11 @@ cleared, every route is new. So is a route that was driven before the game kept 
 
 ## Races
 
-- **Sending.** The shared link has your name, if you gave one, and each light's points, as in
-  `?route=7&from=Ann&beat=84-86-62-62-94-96-76`. A replay sends the first try's points, or the route
-  alone if that lacks a mark.
+- **Sending.** The shared link has your name, if you gave one, and each light's points and mark, as
+  in `?route=7&from=Ann&beat=84-86-62-62-94-96-76&marks=…`. A replay sends the first try's points and
+  marks, or the route alone if that lacks a mark.
+- **A mark is sealed** as four hex digits, in the link and in storage. A plain mark beside its
+  points would give the meeting away, and so would its distance from the meeting.
 - **A name** is trimmed, cut to 20 characters and shown as plain text. Without one, the sender is
   "Your friend". An emoji or a letter with its accents is one character. A name also stops at 1,000
   bytes, which only heaps of accents reach, so that no link can fill the storage.
@@ -52,25 +54,36 @@ cleared, every route is new. So is a route that was driven before the game kept 
   earlier one. The title screen gives its total whenever it's for that route, by a link or to carry
   on. A tab keeps to the challenge in its own link, even if the storage is full or another tab opens
   another. A tab without one follows the saved challenge.
+- Opening your own link does replace a friend's challenge on that route, and opening theirs again
+  brings it back.
 - Unless `beat` is seven even numbers from 0 to 100, the title screen says that the challenge is
   damaged, and treats the link as the route alone. A link with no good route has no challenge.
   `from` without `beat` is ignored, and so is a saved challenge that's damaged.
 - **Racing.** A trip races the challenge that it had when it was started or carried on. Each result
   gives the friend's points there and who leads so far. The summary says who won, and has a column
   of the friend's points. A replay shows no race. A new route has none, and erases nothing.
+- **The friend's marks.** Each result of a race has a third flag, such as "Ann 15.00 s", at the
+  friend's first mark, even one that scored 0. All three labels can be read wherever the flags stand.
+  In the summary, each light's picture has a line there, and the key names the friend if any has.
+- A friend's mark is left out if it can't be read, or wouldn't score their points at that light. The
+  race goes on with no warning, as it does for an older link or saved challenge that has no marks.
 - **Hearing back.** If a link's route has a challenge and a finished first try, "See who won" goes
-  to that try's summary, and counts nothing again. "Start driving" is then a replay.
+  to that try's summary, and counts nothing again. "Start driving" is then a replay, so that screen
+  says "Driving route 7 again would be a replay."
 
 These must always hold:
 
 - A race is between first tries. While the browser can save, no replay, reload or second tab changes
   the points that a player races with or sends.
-- Nothing that's shared gives a meeting away, and the page shows a friend's points at a light only
-  once the player has their own result there.
-- A challenge never changes a deal, a first mark, the player's points or the best.
+- Nothing that's shared gives a meeting away, and the page shows a friend's points or mark at a light
+  only once the player has their own result there.
+- A friend's flag or line is at the very tick of their first mark, and that mark scores the points
+  shown for them.
+- A challenge, with its marks, never changes a deal, a first mark, the player's points or the best.
 
-**The limit:** anyone can edit a link, so a challenge's name and points are taken on trust. They can
-be read in the address, too.
+**The limit:** anyone can edit a link, so a challenge is taken on trust. Its name and points can be
+read in the address, too. Whoever runs the game's code can unseal the marks, but they could as well
+deal the route's meetings from its number.
 
 ## The rules
 
