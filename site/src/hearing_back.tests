@@ -63,8 +63,10 @@ test "there's a winner to see only with both a finished first try and a challeng
   tab = open_tab("/?route=7")
   store_first_try(tab, fair_marks, is_finished: true)
   expect text_of(tab, ".buttons button") == "Start driving"
+  expect text_of(tab, ".notice") == "You've driven route 7 before, so this is a replay."
   _ = open_tab(bos_link)
   expect text_of(tab, ".primary") == "See who won"
+  expect text_of(tab, ".notice") == "Driving route 7 again would be a replay."
   store_first_try(tab, fair_marks)
   expect text_of(tab, ".buttons button") == "Take a new route | Carry on"
 
@@ -89,4 +91,13 @@ test "both buttons work by keys, and the trip after the summary is an ordinary o
   for key in ["tab", "tab", "tab", "enter"] { tab.press(key) }
   expect race_home(tab, [161; 7]).all(said => said == "")
   expect text_of(tab, ".race") == "" and not text_of(tab, ".standing p").contains("Route 7.")
+}
+
+test "opening your own link replaces a friend's challenge, and opening theirs brings it back" {
+  tab = open_tab(bos_link)
+  skip_to_summary(tab, fair_marks)
+  for (link, dare) in [(shared_link(tab), "Your friend scored 560"), (bos_link, "Bo scored 606")] {
+    for address in [link, "/?route=7"] { tab.visit(address) }
+    expect text_of(tab, ".race") == "{dare} on route 7."
+  }
 }

@@ -15,7 +15,13 @@ pub view Invitation() {
         if game.is_challenge_damaged { <p class="notice">"That link's challenge is damaged."</p> }
         if game.dare is some(dare) { <p class="race">{dare}</p> }
         if game.offer is :replay(route) {
-          <p class="notice">"You've driven route {route} before, so this is a replay."</p>
+          <p class="notice">
+            if @is_race_over {
+              "Driving route {route} again would be a replay."
+            } else {
+              "You've driven route {route} before, so this is a replay."
+            }
+          </p>
         }
         if game.offer is :carry_on(route, lights_behind) {
           <Lines title="Route {route}, {lights_behind} of {light_count} lights behind you.">
