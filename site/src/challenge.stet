@@ -1,11 +1,12 @@
-// A driver's points at each of a route's lights, for a friend to race against. It has no marks and
-// no rounds, so it can't give a meeting away.
+// A driver's points and mark at each of a route's lights, for a friend to race against. It has no
+// rounds and its marks are sealed, so it gives no meeting away.
 import json { Json }
 import unicode
 import url
-import ./route { Route }
+import ./route { Light, Route }
 import ./score { Points }
-import ./trip { light_count }
+import ./seal { Seal, read_seal, seal, write_seal }
+import ./trip { Trip, light_count }
 
 const longest_name = 20
 
@@ -19,8 +20,9 @@ pub fn tidy_name(typed: Str) -> Text {
   unicode.trim(unicode.first_graphemes(start, longest_name))
 }
 
-// The name is empty if the driver gave none.
-pub data Challenge { route: Route, name: Text, points: List<Points> }
+// The name is empty if the driver gave none. A seal is none if it couldn't be read, or if the
+// challenge is from before links had marks.
+pub data Challenge { route: Route, name: Text, points: List<Points>, seals: [Seal?; 7] = [none; 7] }
   where name == tidy_name(name) and is_scorecard(points)
 
 pub Challenge is Json { is_saved = true }
@@ -31,14 +33,37 @@ fn is_scorecard(points: [Points]) -> Bool {
   points.size == light_count and points.all(scored => scored % 2 == 0)
 }
 
-// Takes a link's `from` and `beat`, and returns none if `beat` is damaged.
-pub fn Challenge.read(route: Route, from: Str, beat: Str) -> Challenge? {
+pub fn Challenge.to_beat(finished: Trip, typed_name: Str) -> Challenge {
+  require finished.guesses().size == 7
+
+  var challenge = Challenge {
+    route: finished.route,
+    name: tidy_name(typed_name),
+    points: finished.points(),
+  }
+
+  for i, guess in finished.guesses() {
+    challenge.seals[i] = seal(finished.route, Light.all[i], guess.mark)
+  }
+
+  challenge
+}
+
+// Takes a link's `from`, `beat` and `marks`, and returns none if `beat` is damaged.
+pub fn Challenge.read(route: Route, from: Str, beat: Str, marks: Str) -> Challenge? {
   claim if result is some(challenge) { challenge.route == route }
 
   var points = List<Points>()
   for number in beat.split('-') { points.push(try Points.of(try number.parse_digits(10))) }
   if not is_scorecard(points) { return none }
-  Challenge { route, name: tidy_name(from), points }
+
+  var seals: [Seal?; 7] = [none; 7]
+  for i, digits in marks.split('-') {
+    if i == light_count { break }
+    seals[i] = read_seal(digits)
+  }
+
+  Challenge { route, name: tidy_name(from), points, seals }
 }
 
 pub fn Challenge.sender(self) -> Text {
@@ -52,5 +77,7 @@ pub fn Challenge.query(self) -> Text {
   var query = "route={@route}"
   if not @name.is_empty() { url.add_param(edit query, "from", @name) }
   url.add_param(edit query, "beat", @points.map(scored => "{scored}").join("-"))
+  marks = @seals.map(sealed => sealed.map(write_seal) else "")
+  url.add_param(edit query, "marks", marks.join("-"))
   query
 }

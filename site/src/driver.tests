@@ -48,8 +48,16 @@ pub fn drive_home(tab: BrowserTab, marks: [Int]) {
   }
 }
 
-pub const anns_link = "/?route=7&from=Ann&beat=84-86-62-62-94-96-76"
-pub const bos_link = "/?route=7&from=Bo&beat=100-70-36-100-100-100-100"
+// The seals of `fair_marks` on route 7.
+pub const fair_seals = "01dd-f304-e5ec-75dc-c5d9-b2c8-f350"
+
+// A link that was sent before they had marks.
+pub const anns_old_link = "/?route=7&from=Ann&beat=84-86-62-62-94-96-76"
+pub const anns_link = "{anns_old_link}&marks={fair_seals}"
+
+// Bo's marks are exact, but for 380 and 360 at the second and third lights.
+pub const bos_link =
+  "/?route=7&from=Bo&beat=100-70-36-100-100-100-100&marks=d38f-9668-2cb4-3813-dd00-d817-1c75"
 
 // Drives to the summary as `drive_home` does, and returns what each result said of a race.
 pub fn race_home(tab: BrowserTab, marks: [Int]) -> List<Text> {

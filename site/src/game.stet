@@ -2,7 +2,7 @@
 import router
 import storage
 import ./best
-import ./challenge { Challenge, tidy_name }
+import ./challenge { Challenge }
 import ./cue
 import ./demo
 import ./logbook
@@ -100,7 +100,8 @@ fn challenge_at(route: Route) -> Challenge? {
 }
 
 fn linked_challenge() -> Challenge? {
-  Challenge.read(try linked_route(), router.query("from") else "", try router.query("beat"))
+  (from, marks) = (router.query("from") else "", router.query("marks") else "")
+  Challenge.read(try linked_route(), from, try router.query("beat"), marks)
 }
 
 fn linked_route() -> Route? {
@@ -188,8 +189,7 @@ fn total_named_by(key: Str) -> Total? { Total.of(try key.strip_prefix(total_pref
 pub fn boast() -> Text { words.boast(@trip) }
 
 pub fn challenge_from(typed_name: Str) -> Challenge? {
-  points = try @session.points_to_send(logbook.first_try_at(@trip.route))
-  Challenge { route: @trip.route, name: tidy_name(typed_name), points }
+  @session.challenge_to_send(typed_name, logbook.first_try_at(@trip.route))
 }
 
 pub fn take_new_route() {

@@ -4,6 +4,7 @@ import json
 import ./challenge { Challenge }
 import ./first_try { FirstTry }
 import ./route { Route }
+import ./seal { Seal }
 import ./trip { Trip }
 
 pub const prefix = "first-try/"
@@ -40,8 +41,21 @@ fn save(route: Route, first_try: FirstTry) -> Bool {
 
 // A challenge that's damaged counts as none.
 pub fn challenge_at(route: Route) -> Challenge? {
-  saved = try json.try_decode<Challenge>(try Storage.get(:unsent, "{challenge_prefix}{route}"))
+  text = try Storage.get(:unsent, "{challenge_prefix}{route}")
+  saved = json.try_decode<Challenge>(text) else try without_damaged_seals(text)
   if saved.route == route { saved } else { none }
+}
+
+// A seal that can't be read costs the race only that mark.
+fn without_damaged_seals(text: Str) -> Challenge? {
+  var fields = try json.Tree.read_json(text)
+  seals = try fields.remove("seals")
+  var challenge = try json.try_decode<Challenge>(fields.json())
+  for i in 0..challenge.seals.size {
+    if seals.root().item(i).as_int() is some(number) { challenge.seals[i] = Seal.of(number) }
+  }
+
+  challenge
 }
 
 // If the storage is full, the link still has the challenge.

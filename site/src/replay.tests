@@ -5,6 +5,8 @@ import ./driver {
   drive_home, fair_marks, lock_in_at, meetings, play_light, shared_link, start_driving, text_of,
   wait_for_fog,
 }
+import ./route { Light }
+import ./seal { seal, write_seal }
 
 with test_tabs
 
@@ -161,6 +163,7 @@ test "however two tabs play and reload, only the first marks make the best, a ra
 
   // Both tabs get home, one of them perhaps with exact marks, and send the same link.
   beat = points_on_route_7(first_marks).map(points => "{points}").join("-")
+  seals = Light.all.map(light => write_seal(seal(7, light, first_marks[Int(light)]))).join("-")
   for driver in drivers {
     for light in driver.marks.size..7 {
       if light > 0 { driver.tab.click("Drive on") }
@@ -168,6 +171,6 @@ test "however two tabs play and reload, only the first marks make the best, a ra
     }
 
     driver.tab.click("Head home")
-    expect shared_link(driver.tab) == "/?route=7&beat={beat}"
+    expect shared_link(driver.tab) == "/?route=7&beat={beat}&marks={seals}"
   }
 }

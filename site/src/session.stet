@@ -4,7 +4,7 @@ import ./first_try { FirstTry }
 import ./race { Race }
 import ./round { HiddenTick }
 import ./route { Route }
-import ./score { Guess, Points }
+import ./score { Guess }
 import ./trip { Step, Trip, light_count }
 
 pub type Screen = title | driving | home
@@ -155,29 +155,29 @@ pub fn Session.race(self) -> Race? {
   Race.between(@trip, try @challenge)
 }
 
-// What to challenge a friend with. A replay sends the first try's points, if that has every mark.
-pub fn Session.points_to_send(self, first_try: FirstTry) -> List<Points>? {
+// What to challenge a friend with. A replay sends the first try, if that has every mark.
+pub fn Session.challenge_to_send(self, typed_name: Str, first_try: FirstTry) -> Challenge? {
   claim (result is none) == (@screen != :home or (@trip.is_replay and first_try.marks.size < 7))
-  claim if result is some(points) and not @trip.is_replay {
-    every i, guess in @trip.guesses() { points[i] == guess.points() }
+  claim if result is some(sent) and not @trip.is_replay {
+    every i, guess in @trip.guesses() { sent.points[i] == guess.points() }
   }
 
   // Nothing that a replay scored gets into the link.
-  claim if result is some(points) and @trip.is_replay {
+  claim if result is some(sent) and @trip.is_replay {
     every i, mark in first_try.marks {
-      points[i] == Guess { round: @trip.guesses()[i].round, mark }.points()
+      sent.points[i] == Guess { round: @trip.guesses()[i].round, mark }.points()
     }
   }
 
   // No link is sent that a friend's page would call damaged.
-  claim if result is some(points) {
-    points.size == 7 and every scored in points { scored % 2 == 0 }
+  claim if result is some(sent) {
+    sent.points.size == 7 and every scored in sent.points { scored % 2 == 0 }
   }
 
   if @screen != :home { return none }
-  if not @trip.is_replay { return @trip.points() }
+  if not @trip.is_replay { return Challenge.to_beat(@trip, typed_name) }
   if first_try.marks.size < light_count { return none }
-  Trip.resumed(@trip.route, first_try.marks).points()
+  Challenge.to_beat(Trip.resumed(@trip.route, first_try.marks), typed_name)
 }
 
 pub fn Session.show_help(edit self, is_open: Bool) {

@@ -1,7 +1,7 @@
 import test_tabs { BrowserTab, css, open_tab, role }
 import ./driver {
-  anns_link, drive_home, fair_marks, meetings, shared_link, skip_to_summary, start_driving,
-  store_first_try, text_of,
+  anns_link, drive_home, fair_marks, fair_seals, meetings, shared_link, skip_to_summary,
+  start_driving, store_first_try, text_of,
 }
 
 with test_tabs
@@ -12,16 +12,16 @@ fn open_summary() -> BrowserTab {
   tab
 }
 
-test "the link has each light's points, and the name once there is one" {
+test "the link has each light's points and sealed mark, and the name once there is one" {
   set_time_limit(2m)
   tab = start_driving()
   drive_home(tab, fair_marks)
   expect text_of(tab, ".race, .theirs") == "" and tab.count(css("thead th")) == 5
-  expect shared_link(tab) == "/?route=7&beat=84-86-62-62-94-96-76"
+  expect shared_link(tab) == "/?route=7&beat=84-86-62-62-94-96-76&marks={fair_seals}"
   tab.type("Your name", " Ann ")
   expect shared_link(tab) == anns_link
   tab.type("Your name", "  ")
-  expect shared_link(tab) == "/?route=7&beat=84-86-62-62-94-96-76"
+  expect shared_link(tab) == "/?route=7&beat=84-86-62-62-94-96-76&marks={fair_seals}"
 }
 
 test "the browser remembers the name as it's typed" {
@@ -39,7 +39,9 @@ test "a name can be typed and sent by keys, and sets off no shortcut" {
   expect tab.value("Your name") == "mr sx?"
   expect not tab.is_visible(role(:dialog)) and tab.is_visible("Turn the sound off")
   for key in ["tab", "enter"] { tab.press(key) }
-  expect (tab.copied() else "").ends_with("?route=7&from=mr+sx%3F&beat=84-86-62-62-94-96-76")
+  expect (tab.copied() else "").ends_with(
+    "?route=7&from=mr+sx%3F&beat=84-86-62-62-94-96-76&marks={fair_seals}"
+  )
 }
 
 test "with storage full, a first try still sends its name and its points" {

@@ -24,7 +24,9 @@ test "the summary has every light's wait, miss and points, and their total" {
   tab.click("Challenge a friend")
   copied = tab.copied() else panic("nothing was copied")
   expect copied.starts_with("Wipers and Turn Signal, route 7\n🟡🟡🎯🔴🟢🟠🟢 470 of 700\nhttp")
-  expect copied.ends_with("/?route=7&beat=80-70-100-0-94-28-98")
+  expect copied.ends_with(
+    "/?route=7&beat=80-70-100-0-94-28-98&marks=dc8e-9668-a823-bcc7-f427-2538-7e3a"
+  )
 
   // A row keeps its own picture when the table is sorted.
   tab.click(css("th button", text: "Points"))
