@@ -7,6 +7,7 @@
   --signal: #ffb43a;
   --dog: #ff7fb0;
   --go: #4dea9c;
+  --friend: #b79bff;
   --night: #0a0d16;
   --background: var(--night);
   --dash: #11151f;

@@ -3,9 +3,10 @@
 import json { Json }
 import unicode
 import url
+import ./round { HiddenTick, Round }
 import ./route { Light, Route }
-import ./score { Points }
-import ./seal { Seal, read_seal, seal, write_seal }
+import ./score { Guess, Points }
+import ./seal { Seal, read_seal, seal, unseal, write_seal }
 import ./trip { Trip, light_count }
 
 const longest_name = 20
@@ -71,6 +72,12 @@ pub fn Challenge.sender(self) -> Text {
 }
 
 pub fn Challenge.total(self) -> Int { @points.sum(scored => Int(scored)) }
+
+// The driver's mark at a light that has this round, unless it wouldn't score their points there.
+pub fn Challenge.mark_at(self, light: Light, round: Round) -> HiddenTick? {
+  mark = try unseal(@route, light, try @seals[Int(light)])
+  if Guess { round, mark }.points() == @points[Int(light)] { mark } else { none }
+}
 
 // The part of a link that follows the `?`.
 pub fn Challenge.query(self) -> Text {

@@ -42,6 +42,7 @@ pub live standing = words.standing(@trip, @session.is_looking_back, @earlier_bes
 pub live guesses = @trip.guesses()
 pub live total = @trip.total()
 pub live race = @session.race()
+pub live friends_mark = @session.friends_mark()
 
 // The stop that's being shown. It's private, as the trip is, so a view can only read a meeting from
 // a guess that has been scored.

@@ -1,6 +1,9 @@
 // The screens of a race fit a phone either way up, or a tablet, with the longest name.
 import test_tabs { BrowserTab, css, open_tab }
+import ./challenge { Challenge }
 import ./driver { fair_marks, play_light, store_first_try, wait_for_fog }
+import ./round { HiddenTick }
+import ./trip { Trip }
 
 with test_tabs
 
@@ -8,6 +11,12 @@ const sizes = [(320, 640), (360, 640), (390, 844), (667, 375), (700, 900), (844,
 
 fn open_challenge(route: Int, letter: Str) -> BrowserTab {
   tab = open_tab("/?route={route}&from={letter.repeat(20)}&beat=100-100-100-100-100-100-100")
+  tab.set_frame_rate(5)
+  tab
+}
+
+fn open_marked_challenge(letter: Str, marks: [HiddenTick]) -> BrowserTab {
+  tab = open_tab("/?{Challenge.to_beat(Trip.resumed(7, marks), letter.repeat(20)).query()}")
   tab.set_frame_rate(5)
   tab
 }
@@ -56,6 +65,30 @@ test "the longest result fits, and the main button keeps its spot on a phone tha
   play_light(tab, 161)
   expect tab.bounding_box("Drive on").y.is_near(spot.y, 0.5)
   expect_to_fit(tab)
+}
+
+test "all three labels can be read, even when their flags share a tick or stand at an end" {
+  set_time_limit(3m)
+  marks: List<HiddenTick> = [161, 480, 453, 453, 345, 397, 431]
+  tab = open_marked_challenge(each("W", "🐕"), marks)
+  for lights in 1..=3 {
+    store_first_try(tab, marks[..lights].map(mark => Int(mark)))
+    tab.reload()
+    tab.click("Carry on")
+    for (width, height) in sizes[..] + [(1280, 800)] {
+      tab.resize(width, height)
+      labels = tab.bounding_boxes(css(".flag span"))
+      others = tab.bounding_boxes(css(".legend li, .panel"))
+      expect labels.size == 3
+      for i, box in labels {
+        expect box.x >= 12.0 and box.x + box.width <= F64(width) - 12.0
+        expect box.y >= 0.0 and box.y + box.height <= F64(height)
+        expect not (labels[..i] + others).any(other => other.overlaps(box))
+      }
+
+      expect not tab.overflows_horizontally(css(".flag.friend span"))
+    }
+  }
 }
 
 test "a race's summary fits across, with the whole name" {

@@ -1,9 +1,17 @@
 // How a trip stands against a challenge, over the lights that it has scored so far.
 import ./challenge { Challenge }
+import ./round { HiddenTick }
+import ./route { Light }
 import ./score { Points }
 import ./trip { Total, Trip }
 
-pub data Race { friend: Text, their_points: List<Points>, own_total: Total }
+// A mark is none if the challenge has no good one at that light.
+pub data Race {
+  friend: Text,
+  their_points: List<Points>,
+  their_marks: List<HiddenTick?>,
+  own_total: Total,
+}
 
 // A race is between first tries, so a replay has none.
 pub fn Race.between(trip: Trip, challenge: Challenge) -> Race? {
@@ -17,9 +25,14 @@ pub fn Race.between(trip: Trip, challenge: Challenge) -> Race? {
   }
 
   if trip.is_replay { return none }
+  guesses = trip.guesses()
   Race {
     friend: challenge.sender(),
-    their_points: challenge.points[..trip.guesses().size],
+    their_points: challenge.points[..guesses.size],
+    their_marks: List.filled_by(
+      guesses.size,
+      i => challenge.mark_at(Light.all[i], guesses[i].round),
+    ),
     own_total: trip.total(),
   }
 }

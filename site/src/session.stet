@@ -155,6 +155,11 @@ pub fn Session.race(self) -> Race? {
   Race.between(@trip, try @challenge)
 }
 
+// The friend's mark at the light that the trip is at, once that has its result.
+pub fn Session.friends_mark(self) -> HiddenTick? {
+  try @race()?.their_marks.get(Int(@trip.light()))
+}
+
 // What to challenge a friend with. A replay sends the first try, if that has every mark.
 pub fn Session.challenge_to_send(self, typed_name: Str, first_try: FirstTry) -> Challenge? {
   claim (result is none) == (@screen != :home or (@trip.is_replay and first_try.marks.size < 7))

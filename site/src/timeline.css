@@ -22,8 +22,15 @@
 }
 .legend small { color: var(--dim); font-size: inherit; font-weight: 400 }
 
-.track { position: relative; height: 7rem; margin-top: 1.4rem }
-.track svg { position: absolute; inset: 0; width: 100%; height: 100%; overflow: visible }
+.track { position: relative; height: 7rem; margin-top: 1.4rem; container-type: inline-size }
+.track svg {
+  position: absolute;
+  bottom: 0;
+  width: 100%;
+  height: 100%;
+  overflow: visible;
+  transition: height 0.3s;
+}
 .track line { vector-effect: non-scaling-stroke; stroke-linecap: round }
 .ground { stroke: #46516b }
 .strikes { stroke: var(--part); stroke-width: 3; transition: scale 0.5s }
@@ -88,6 +95,26 @@
 .flag.mark span { bottom: 100% }
 .flag.meeting { --flag: var(--go) }
 .flag.meeting span { top: 100% }
+
+/* A friend's label has a row of its own at the top of the track, and the drawing makes room. The
+   pole is dashed, so that another on the same tick shows through. */
+.flag.friend { --flag: var(--friend) }
+.flag.friend::before {
+  top: 0.2rem;
+  background: repeating-linear-gradient(var(--flag) 0 7px, transparent 0 12px);
+}
+.track:has(.friend) svg { height: calc(100% - 1.1rem) }
+
+/* A long name wraps, and the time stays beside it. */
+.flag.friend span {
+  top: 0.15rem;
+  display: flex;
+  align-items: center;
+  gap: 0.3em;
+  width: max-content;
+  max-width: 100cqw;
+}
+.flag.friend bdi { max-height: 2lh; overflow: hidden; white-space: normal; overflow-wrap: anywhere }
 
 .axis { position: relative; height: 1.6rem; color: var(--dim); font-size: 0.75rem }
 .axis span { position: absolute; top: 0.2rem; translate: -50%; white-space: nowrap }

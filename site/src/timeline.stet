@@ -30,9 +30,14 @@ pub view Timeline() {
         <div class="playhead" style.left="{percent_along(@playhead)}%"></div>
       }
       if game.screen == :driving and game.mark is some(mark) {
-        <Flag kind={:mark} tick={mark}/>
+        <Flag kind={:mark} label="You" tick={mark}/>
       }
-      if game.guess is some(guess) { <Flag kind={:meeting} tick={guess.round.meeting}/> }
+      if game.guess is some(guess) {
+        <Flag kind={:meeting} label="Together" tick={guess.round.meeting}/>
+      }
+      if game.race is some(race) and game.friends_mark is some(mark) {
+        <Flag kind={:friend} label={race.friend} tick={mark}/>
+      }
       if game.phase == :marking { <Marker/> }
     </div>
     <Axis/>
@@ -89,17 +94,14 @@ view Strikes(part: Part, ticks: [Int], lane: Int) {
   </g>
 }
 
-table FlagKind | label: Str {
-  mark         | "You"
-  meeting      | "Together"
-}
+type FlagKind = mark | meeting | friend
 
-view Flag(kind: FlagKind, tick: Int) {
+view Flag(kind: FlagKind, label: Str, tick: Int) {
   live along = percent_along(F64(tick))
 
   <div class="flag {kind.name}" style.left="{@along}%">
     // Shifting the label by the same share of its own width keeps it on the track at either end.
-    <span style.translate="{-@along}%">"{kind.label} " <b>{words.seconds(tick)}</b></span>
+    <span style.translate="{-@along}%"><bdi>{label}</bdi> " " <b>{words.seconds(tick)}</b></span>
   </div>
 }
 
