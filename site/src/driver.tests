@@ -13,6 +13,8 @@ pub fn start_driving(route: Int = 7) -> BrowserTab {
 pub fn wait_for_fog() { wait(11s) }
 
 pub fn lock_in_at(tab: BrowserTab, tick: Int) {
+  // The slider starts at 320, and only a change to it places a mark.
+  if tick == 320 { tab.type("Your mark", "321") }
   tab.type("Your mark", "{tick}")
   tab.click("Lock it in")
 }

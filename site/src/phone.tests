@@ -94,14 +94,14 @@ test "all three labels can be read, even when their flags share a tick or stand 
 test "a race's summary fits across, with the whole name" {
   set_time_limit(3m)
   letter = each("W", "🐕")
-  tab = open_challenge(7, letter)
+  tab = open_marked_challenge(letter, [290, 417, 453, 453, 345, 397, 431])
   store_first_try(tab, fair_marks, is_finished: true)
   tab.click("See who won")
   tab.type("Your name", letter.repeat(20))
   for (width, height) in sizes {
     tab.resize(width, height)
     expect not tab.overflows_horizontally(css("html"))
-    for box in tab.bounding_boxes(css(".race, .top input, .top button, .theirs")) {
+    for box in tab.bounding_boxes(css(".race, .top input, .top button, .theirs, .key span")) {
       expect box.x >= 12.0 and box.x + box.width <= F64(width) - 12.0
     }
   }

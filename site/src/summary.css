@@ -19,15 +19,27 @@
 .scored { color: var(--grade); font-size: 1.15rem }
 .theirs { font-size: 1.15rem }
 
-svg { display: block; width: 100%; height: 2.9rem }
+/* The margin shows the whole of a line that's at the end of the timeline. */
+svg { display: block; width: 100%; height: 2.9rem; overflow: clip; overflow-clip-margin: 2px }
 .hidden-part { fill: #c5d3ea0f }
 .ribbon { fill: var(--part); opacity: 0.7 }
 line { stroke: currentColor; stroke-width: 2.5; vector-effect: non-scaling-stroke }
 .mark { color: var(--ink) }
 .meeting { color: var(--go) }
 
-.key { display: flex; justify-content: center; gap: 1.5rem; margin: 1rem 0 0; font-size: 0.8rem }
+/* It's dashed, so that another line on the same tick shows through. */
+.friend { color: var(--friend); stroke-dasharray: 6 4 }
+
+.key {
+  display: flex;
+  flex-wrap: wrap;
+  justify-content: center;
+  gap: 0.5rem 1.5rem;
+  margin: 1rem 0 0;
+  font-size: 0.8rem;
+}
 .key span { padding-left: 0.5em; border-left: 2.5px solid }
+.key .friend { overflow: clip; border-left-style: dashed; overflow-wrap: anywhere }
 
 @media (max-width: 40rem) {
   .summary { padding: 1rem }

@@ -6,7 +6,7 @@ import ./challenge { tidy_name }
 import ./game
 import ./race { Race }
 import ./ribbon
-import ./round { preview_end, timeline_end }
+import ./round { HiddenTick, preview_end, timeline_end }
 import ./route { Light }
 import ./score { Guess, grade }
 import ./share
@@ -74,7 +74,13 @@ pub view Summary() {
         }
       }
     </data_table.Table>
-    <p class="key"><span class="meeting">"Together"</span> <span class="mark">"Your mark"</span></p>
+    <p class="key">
+      <span class="meeting">"Together"</span>
+      <span class="mark">"Your mark"</span>
+      if game.race is some(race) and race.their_marks.any(mark => mark is not none) {
+        <span class="friend">{race.friend}</span>
+      }
+    </p>
   </section>
 }
 
@@ -100,7 +106,7 @@ view Sharing() {
 view Cell(line: Line, guess: Guess, field: Str) {
   match field {
     "street" => <span class="street-name">{line.street}</span>
-    "ribbons" => <Miniature guess={guess}/>
+    "ribbons" => <Miniature guess={guess} friends_mark={game.race?.their_marks[line.light]}/>
     "wait" => <span class="wait">{words.seconds(guess.round.wait())}</span>
     "miss" => <span class="miss">{words.miss(guess)}</span>
     "friend" => if line.friend is some(points) { <span class="theirs">"{points}"</span> }
@@ -108,14 +114,19 @@ view Cell(line: Line, guess: Guess, field: Str) {
   }
 }
 
-view Miniature(guess: Guess) {
+view Miniature(guess: Guess, friends_mark: HiddenTick?) {
   live meeting = guess.round.meeting
+  live friend_marked = if game.race is some(race) and friends_mark is some(mark) {
+    ". {race.friend} marked {words.seconds(mark)}"
+  } else {
+    ""
+  }
 
   <svg
     viewBox="0 -100 {timeline_end} 108"
     preserveAspectRatio="none"
     role="img"
-    aria-label="Together at {words.seconds(@meeting)}, and marked at {words.seconds(guess.mark)}"
+    aria-label="Together at {words.seconds(@meeting)}, and marked at {words.seconds(guess.mark)}{@friend_marked}"
   >
     <rect
       class="hidden-part"
@@ -129,5 +140,8 @@ view Miniature(guess: Guess) {
     }
     <line class="mark" x1={guess.mark} x2={guess.mark} y1="-100" y2="8"/>
     <line class="meeting" x1={@meeting} x2={@meeting} y1="-100" y2="8"/>
+    if friends_mark is some(mark) {
+      <line class="friend" x1={mark} x2={mark} y1="-100" y2="8"/>
+    }
   </svg>
 }

@@ -114,7 +114,7 @@
   width: max-content;
   max-width: 100cqw;
 }
-.flag.friend bdi { max-height: 2lh; overflow: hidden; white-space: normal; overflow-wrap: anywhere }
+.flag.friend bdi { max-height: 2lh; overflow: hidden; white-space: normal; line-break: anywhere }
 
 .axis { position: relative; height: 1.6rem; color: var(--dim); font-size: 0.75rem }
 .axis span { position: absolute; top: 0.2rem; translate: -50%; white-space: nowrap }
