@@ -11,8 +11,9 @@ limits site
   only site/src/session may use site/src/trip.Trip.resumed
   only site/src/game may use site/src/session.Session.new
 
-  // A view that could read a challenge could show a light's points before the player's own.
+  // A view that could read a challenge could show a light's points or mark before the player's own.
   only site/src/game may use site/src/challenge.Challenge.read
   only site/src/game may use site/src/logbook.challenge_at
+  only site/src/challenge may use site/src/seal.unseal
 
 ui site/

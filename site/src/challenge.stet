@@ -35,19 +35,21 @@ fn is_scorecard(points: [Points]) -> Bool {
 }
 
 pub fn Challenge.to_beat(finished: Trip, typed_name: Str) -> Challenge {
-  require finished.guesses().size == 7
-
-  var challenge = Challenge {
-    route: finished.route,
-    name: tidy_name(typed_name),
-    points: finished.points(),
+  proved require finished.guesses().size == 7
+  claim result.route == finished.route and result.points == finished.points()
+  claim every i, guess in finished.guesses() {
+    result.seals[i] == seal(finished.route, Light.all[i], guess.mark)
   }
 
-  for i, guess in finished.guesses() {
-    challenge.seals[i] = seal(finished.route, Light.all[i], guess.mark)
+  (route, guesses) = (finished.route, finished.guesses())
+  var seals: [Seal?; 7] = [none; 7]
+  for i, guess in guesses {
+    invariant every j in 0..i { seals[j] == seal(route, Light.all[j], guesses[j].mark) }
+
+    seals[i] = seal(route, Light.all[i], guess.mark)
   }
 
-  challenge
+  Challenge { route, name: tidy_name(typed_name), points: finished.points(), seals }
 }
 
 // Takes a link's `from`, `beat` and `marks`, and returns none if `beat` is damaged.
@@ -75,6 +77,10 @@ pub fn Challenge.total(self) -> Int { @points.sum(scored => Int(scored)) }
 
 // The driver's mark at a light that has this round, unless it wouldn't score their points there.
 pub fn Challenge.mark_at(self, light: Light, round: Round) -> HiddenTick? {
+  spec sent = if @seals[Int(light)] is some(sealed) { unseal(@route, light, sealed) } else { none }
+  spec is_right = sent is some(mark) and Guess { round, mark }.points() == @points[Int(light)]
+  claim if is_right { result == sent } else { result is none }
+
   mark = try unseal(@route, light, try @seals[Int(light)])
   if Guess { round, mark }.points() == @points[Int(light)] { mark } else { none }
 }

@@ -3,7 +3,7 @@ import ./challenge { Challenge }
 import ./first_try { FirstTry }
 import ./race { Race }
 import ./round { HiddenTick }
-import ./route { Route }
+import ./route { Light, Route }
 import ./score { Guess }
 import ./trip { Step, Trip, light_count }
 
@@ -157,6 +157,12 @@ pub fn Session.race(self) -> Race? {
 
 // The friend's mark at the light that the trip is at, once that has its result.
 pub fn Session.friends_mark(self) -> HiddenTick? {
+  claim if @trip.stop.phase == :revealed and not @trip.is_replay and @challenge is some(challenge) {
+    result == challenge.mark_at(@trip.light(), @trip.stop.round)
+  } else {
+    result is none
+  }
+
   try @race()?.their_marks.get(Int(@trip.light()))
 }
 
@@ -174,9 +180,12 @@ pub fn Session.challenge_to_send(self, typed_name: Str, first_try: FirstTry) -> 
     }
   }
 
-  // No link is sent that a friend's page would call damaged.
+  // The marks are the first try's too.
+  spec first_marks = if @trip.is_replay { first_try.marks } else { @trip.marks() }
   claim if result is some(sent) {
-    sent.points.size == 7 and every scored in sent.points { scored % 2 == 0 }
+    sent.route == @trip.route and every i, guess in @trip.guesses() {
+      sent.mark_at(Light.all[i], guess.round) == first_marks[i]
+    }
   }
 
   if @screen != :home { return none }

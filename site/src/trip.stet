@@ -80,7 +80,12 @@ pub fn Trip.marks(self) -> List<HiddenTick> {
   marks
 }
 
-pub fn Trip.points(self) -> List<Points> { @guesses().map(guess => guess.points()) }
+pub fn Trip.points(self) -> List<Points> {
+  // No link is sent that a friend's page would call damaged.
+  claim result.size == @guesses().size and every scored in result { scored % 2 == 0 }
+
+  @guesses().map(guess => guess.points())
+}
 
 pub fn Trip.total(self) -> Total {
   claim result == @guesses().sum(guess => Int(guess.points()))
