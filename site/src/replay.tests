@@ -90,8 +90,8 @@ test "a replay's summary has the newest best, wherever that's kept" {
   expect tab.stored(:local, "best-total") == "{in_slot}"
 }
 
-// A challenge with the same points at every light.
-data Friend { name: Text, points: Int }
+// A friend's first try, whose link has no marks if it's an old one.
+data Friend { name: Text, marks: List<Int>, has_old_link: Bool }
 
 // One tab's trip, as README.md describes it.
 data Driver {
@@ -113,15 +113,28 @@ fn race_told_to(driver: Driver, first_marks: [Int]) -> Text {
   friend = driver.friend else return ""
   if driver.is_replay { return "" }
   lights = driver.marks.size
-  (own, theirs) = (total_on_route_7(first_marks[..lights]), friend.points * lights)
-  got = "{friend.name} got {friend.points}."
+  own = total_on_route_7(first_marks[..lights])
+  theirs = total_on_route_7(friend.marks[..lights])
+  got = "{friend.name} got {points_on_route_7(friend.marks)[lights - 1]}."
   if own > theirs { return "{got} You lead by {own - theirs}." }
   if own < theirs { "{got} {friend.name} leads by {theirs - own}." } else { "{got} You're level." }
 }
 
+fn flag_shown_to(driver: Driver) -> Text {
+  friend = driver.friend else return ""
+  if driver.is_replay or friend.has_old_link { return "" }
+  "{friend.name} {(F64(friend.marks[driver.marks.size - 1]) / 20.0).to_fixed(2)} s"
+}
+
+fn beat_of(marks: [Int]) -> Text { points_on_route_7(marks).map(points => "{points}").join("-") }
+
+fn seals_of(marks: [Int]) -> Text {
+  Light.all.map(light => write_seal(seal(7, light, marks[Int(light)]))).join("-")
+}
+
 fn open_challenge(friend: Friend) {
-  beat = List.filled_by(7, _ => "{friend.points}").join("-")
-  open_tab("/?route=7&from={friend.name}&beat={beat}").close()
+  marks = if friend.has_old_link { "" } else { "&marks={seals_of(friend.marks)}" }
+  open_tab("/?route=7&from={friend.name}&beat={beat_of(friend.marks)}{marks}").close()
 }
 
 test "however two tabs play and reload, only the first marks make the best, a race or a link" {
@@ -133,7 +146,12 @@ test "however two tabs play and reload, only the first marks make the best, a ra
   var latest: Friend? = none, challenges = random.new(9)
   while not has_counted {
     if challenges.below(2) == 0 {
-      friend = Friend { name: "F{challenges.below(100)}", points: 74 + 2 * challenges.below(10) }
+      friend = Friend {
+        name: "F{challenges.below(100)}",
+        marks: List.filled_by(7, i => meetings[i] + 20 - challenges.below(60)),
+        has_old_link: challenges.below(4) == 0,
+      }
+
       open_challenge(friend)
       latest = friend
     }
@@ -155,6 +173,7 @@ test "however two tabs play and reload, only the first marks make the best, a ra
 
     expect text_of(tab, ".total") == "Score {total_on_route_7(driver.marks)}"
     expect text_of(tab, ".race") == race_told_to(driver, first_marks)
+    expect text_of(tab, ".flag.friend") == flag_shown_to(driver)
     has_counted = driver.marks.size == 7 and not driver.is_replay
     expect has_no_best(tab) != has_counted
   }
@@ -162,8 +181,7 @@ test "however two tabs play and reload, only the first marks make the best, a ra
   expect drivers[0].tab.stored(:local, "best-total") == "{total_on_route_7(first_marks)}"
 
   // Both tabs get home, one of them perhaps with exact marks, and send the same link.
-  beat = points_on_route_7(first_marks).map(points => "{points}").join("-")
-  seals = Light.all.map(light => write_seal(seal(7, light, first_marks[Int(light)]))).join("-")
+  (beat, seals) = (beat_of(first_marks), seals_of(first_marks))
   for driver in drivers {
     for light in driver.marks.size..7 {
       if light > 0 { driver.tab.click("Drive on") }
