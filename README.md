@@ -43,8 +43,8 @@ cleared, every route is new. So is a route that was driven before the game kept 
 ## Races
 
 - **Sending.** The shared link has your name, if you gave one, and each light's points and mark, as
-  in `?route=7&from=Ann&beat=84-86-62-62-94-96-76&marks=…`. A replay sends the first try's points and
-  marks, or the route alone if that lacks a mark.
+  in `?route=7&from=Ann&beat=84-86-62-62-94-96-76&marks=…`. A replay sends the first try's points
+  and marks, or the route alone if that lacks a mark.
 - **A mark is sealed** as four hex digits, in the link and in storage. A plain mark beside its
   points would give the meeting away, and so would its distance from the meeting.
 - **A name** is trimmed, cut to 20 characters and shown as plain text. Without one, the sender is
@@ -63,8 +63,9 @@ cleared, every route is new. So is a route that was driven before the game kept 
   gives the friend's points there and who leads so far. The summary says who won, and has a column
   of the friend's points. A replay shows no race. A new route has none, and erases nothing.
 - **The friend's marks.** Each result of a race has a third flag, such as "Ann 15.00 s", at the
-  friend's first mark, even one that scored 0. All three labels can be read wherever the flags stand.
-  In the summary, each light's picture has a line there, and the key names the friend if any has.
+  friend's first mark, even one that scored 0. All three labels can be read wherever the flags
+  stand. In the summary, each light's picture has a line there, and the key names the friend if any
+  has.
 - A friend's mark is left out if it can't be read, or wouldn't score their points at that light. The
   race goes on with no warning, as it does for an older link or saved challenge that has no marks.
 - **Hearing back.** If a link's route has a challenge and a finished first try, "See who won" goes
@@ -75,8 +76,8 @@ These must always hold:
 
 - A race is between first tries. While the browser can save, no replay, reload or second tab changes
   the points that a player races with or sends.
-- Nothing that's shared gives a meeting away, and the page shows a friend's points or mark at a light
-  only once the player has their own result there.
+- Nothing that's shared gives a meeting away, and the page shows a friend's points or mark at a
+  light only once the player has their own result there.
 - A friend's flag or line is at the very tick of their first mark, and that mark scores the points
   shown for them.
 - A challenge, with its marks, never changes a deal, a first mark, the player's points or the best.
@@ -130,15 +131,20 @@ These are proved, for every input:
   calls `save_best` unless the trip is a replay. Nothing calls it for a replay or a shorter trip.
   First marks, challenges, the name and the sound switch are the page's only other ways to write to
   the browser's storage.
-- **A race goes no further than the player has.** It has the challenge's points at just the lights
-  that have been scored, and the lead is the player's total less their sum. A trip has a race just
-  when it has a challenge and isn't a replay.
+- **A race goes no further than the player has.** It has the challenge's points and marks at
+  just the lights that have been scored, and the lead is the player's total less those points. A
+  trip has a race just when it has a challenge and isn't a replay. There's a mark to flag only once
+  the light has its result, and it's that light's.
+- **A friend's marks arrive exactly.** A race against the challenge that a trip made on the same
+  route has that trip's very marks, even those that scored 0. Whatever a challenge holds, a mark is
+  in the race just when its seal stands for one that scores the friend's points at that light.
+  Carrying the seals through a link and through storage is only tested.
 - **A trip keeps its challenge, and is played the same without it.** Starting or carrying on takes
   the challenge that it's given, nothing swaps that on the way, and a new route has none. No deal,
   mark or score in the trip depends on it. Finding the route's challenge is only tested.
-- **The points to send are the first try's.** They're the trip's own, or for a replay those of the
-  first marks that it's given, and none if one is missing. They're always seven even numbers.
-  Reading those marks and writing the link are only tested.
+- **The points and marks to send are the first try's.** They're the trip's own, or for a replay
+  those of the first marks that it's given, and none if one is missing. The points are always seven
+  even numbers. Reading those marks and writing the link are only tested.
 - **"See who won" counts nothing.** It goes to the summary of just the first marks that it's given,
   only if that try is finished, and writes nothing to storage.
 
@@ -147,8 +153,9 @@ Where the proofs stop:
 - No claim says what a view draws, or that a button or a key asks for the right step. The views
   can't read a meeting before it's scored, since game.stet keeps the stop and the trip private and
   package.stet doesn't let them deal a round. But they do get the rhythms, to move the wipers by,
-  and could work a meeting out from those. Likewise they get only the race so far and the challenge's
-  total, though they could read the address.
+  and could work a meeting out from those. Likewise they get only the race so far and the
+  challenge's total. They could read the address, but package.stet doesn't let them unseal its
+  marks.
 - The short functions in game.stet are only tested: that they pass each due sound on, that none
   replaces the whole session, that a tab counts its trip only once, and that `save_best` finds the
   earlier totals and saves what it should. So is that the sound switch writes only its own setting,
@@ -184,12 +191,18 @@ These are only tested:
   say.
 - How a name is trimmed and cut, that a link reads back as the challenge that made it, and which
   links and saved challenges are damaged.
+- That the same mark has unrelated seals on other routes and at other lights, that one wrong digit
+  never makes another mark's seal, and that the seals in sent links keep their meaning.
+- Where a friend's flags and lines are drawn, and that a mark which is missing or damaged, in a link
+  or in storage, costs the race nothing else.
 - What a race says at each result and in the summary, and that two challenges look alike until the
   result of the first light at which they differ.
 - On a phone, each rhythm's strikes have a lane of their own, and a race's screens fit with the
-  longest name. The axis labels are centered, and the total is graded by its average.
+  longest name. No flag's label covers another. The axis labels are centered, and the total is
+  graded by its average.
 - Saved marks that are damaged, or that another tab has changed.
-- A saved best that's damaged, out of range, lost or changed by another tab, and storage that's full.
+- A saved best that's damaged, out of range, lost or changed by another tab, and storage that's
+  full.
 
 The tests check which sounds are asked for and in what order. Nobody has listened to them.
 
@@ -199,6 +212,8 @@ The tests check which sounds are asked for and in what order. Nobody has listene
 - The preview's strikes stay on the timeline, and you can watch it again for free.
 - With the dog awake, it takes all three to make a meeting.
 - A result doesn't say that the gap held still, as it does in some pairs for one strike.
+- A friend's flag and line are violet, and dashed so that another on the same tick shows through. A
+  name that's too wide for its flag gets two lines, and is cut off after that.
 - The summary's total has the color of a light with the average points, rounded down.
 
 ## The code
@@ -207,7 +222,7 @@ It's all in site/src.
 
 | Files | What they hold |
 |-|-|
-| rhythm, round, score, stop, trip, first_try, offer, challenge, race, session, best | The rules and their claims, with no vars or views |
+| rhythm, round, score, stop, trip, first_try, offer, seal, challenge, race, session, best | The rules and their claims, with no vars or views |
 | route, demo | The seven lights and how each is dealt, and the title screen's round |
 | motion, ribbon, track, cue, words | What to draw, sound and say, as plain functions |
 | game, logbook, keys, sound, share | The page's state, its clock and its effects |
