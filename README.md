@@ -91,7 +91,8 @@ deal the route's meetings from its number.
 A tick is a twentieth of a second. The preview ends at 8 seconds, and the timeline at 24. The *wait*
 runs from the end of the preview to the meeting.
 
-These are proved, for every input:
+These are proved, for every input. The proofs take the saved marks, the saved best and the challenge
+as given. Reading and writing them, in a link or in the browser's storage, is only tested.
 
 - **Each meeting is exact.** Periods and offsets are whole ticks. A round's meeting is a tick on
   which all of its rhythms strike, and there's no earlier one.
@@ -118,58 +119,55 @@ These are proved, for every input:
 - **The summary comes only after seven scored lights,** and heading home then does lead to it. A new
   route can only be taken from there or from the title screen. No step is taken behind the title
   screen, help or summary.
-- **Adding to a first try never changes or loses a first mark.** It takes a trip's marks at just the
-  lights that have none. The step that locks in a mark calls the code that saves it.
-- **A second go makes a replay.** Given the route's first marks, a trip becomes a replay if the
-  light that it has just locked in has one, or if an earlier one isn't its own, and not otherwise.
-  It then stays a replay. Reading those marks from the browser is only tested.
-- **Carrying on keeps every first mark, and goes no further.** It gives a trip with just those
-  marks, at the last one's result. A try is offered, and can be carried on, just when it has a mark
-  and is unfinished. Choosing which route's try to offer is only tested.
-- **Counting a trip never lowers the best total,** which becomes the greatest of the saved best, the
-  earlier totals that were found and this one. Scoring the seventh light, or carrying on to it,
-  calls `save_best` unless the trip is a replay. Nothing calls it for a replay or a shorter trip.
-  First marks, challenges, the name and the sound switch are the page's only other ways to write to
-  the browser's storage.
-- **A race goes no further than the player has.** It has the challenge's points and marks at
-  just the lights that have been scored, and the lead is the player's total less those points. A
-  trip has a race just when it has a challenge and isn't a replay. There's a mark to flag only once
-  the light has its result, and it's that light's.
-- **A friend's marks arrive exactly.** A race against the challenge that a trip made on the same
-  route has that trip's very marks, even those that scored 0. Whatever a challenge holds, a mark is
-  in the race just when its seal stands for one that scores the friend's points at that light.
-  Carrying the seals through a link and through storage is only tested.
-- **A trip keeps its challenge, and is played the same without it.** Starting or carrying on takes
-  the challenge that it's given, nothing swaps that on the way, and a new route has none. No deal,
-  mark or score in the trip depends on it. Finding the route's challenge is only tested.
-- **The points and marks to send are the first try's.** They're the trip's own, or for a replay
-  those of the first marks that it's given, and none if one is missing. The points are always seven
-  even numbers. Reading those marks and writing the link are only tested.
-- **"See who won" counts nothing.** It goes to the summary of just the first marks that it's given,
-  only if that try is finished, and writes nothing to storage.
+- **Adding to a first try never changes or loses a first mark.** Marks are added at just the lights
+  that have none, and locking one in always calls the code that saves it.
+- **A second go makes a replay.** A trip becomes one if it locks in at a light that already has a
+  first mark, or if an earlier light's first mark isn't its own, and not otherwise. It then stays a
+  replay.
+- **Carrying on keeps every first mark, and goes no further.** It goes to the result of the last
+  one. A try can be carried on just when it has a mark and is unfinished.
+- **Counting a trip never lowers the best total.** The new best is the greatest of the old one, the
+  earlier totals and this trip's. A trip is counted as its seventh light is scored or carried on to.
+  A replay or a shorter trip never is.
+- **Only five things write to storage:** counting a trip, and saving first marks, a challenge, the
+  name or the sound switch.
+- **A race goes no further than the player has.** It has the friend's points and marks at just the
+  lights that have been scored, and the lead is the player's total less those points. The mark to
+  flag is the current light's, once that has its result. A trip has a race just when it has a
+  challenge and isn't a replay.
+- **Sealing loses none of a friend's marks.** A race against a trip's challenge, on the same route,
+  has that trip's very marks, even those that scored 0. In any challenge, a mark is used just when
+  it can be unsealed and scores the friend's points at that light.
+- **A challenge doesn't change the game.** No deal, mark or score depends on it, and a new route has
+  none. It isn't swapped during a drive, though carrying on after a reload takes whichever challenge
+  the route has by then.
+- **A replay's own points and marks are never sent.** It sends those of the route's first marks, or
+  none if one is missing. Any other trip sends its own. The points are always seven even numbers.
+- **"See who won" counts nothing.** It goes to the summary of the first marks, only if that try is
+  finished, and writes nothing to storage.
 
 Where the proofs stop:
 
-- No claim says what a view draws, or that a button or a key asks for the right step. The views
-  can't read a meeting before it's scored, since game.stet keeps the stop and the trip private and
-  package.stet doesn't let them deal a round. But they do get the rhythms, to move the wipers by,
-  and could work a meeting out from those. Likewise they get only the race so far and the
-  challenge's total. They could read the address, but package.stet doesn't let them unseal its
-  marks.
-- The short functions in game.stet are only tested: that they pass each due sound on, that none
-  replaces the whole session, that a tab counts its trip only once, and that `save_best` finds the
-  earlier totals and saves what it should. So is that the sound switch writes only its own setting,
-  and that saving a name or a challenge spoils no first mark and no best.
-- What logbook.stet reads and writes is only tested, and so is that a trip is compared with the
-  first try before its mark is added. So the promise that no reload or second tab gives a second go
-  that counts, races or is sent rests on tests too. In one of them, two tabs play and reload at
-  random against a plain model, while other tabs open challenges. A saved first try or challenge is
-  checked at run time, as it's read.
-- The saved best is checked at run time, as it's read. Anything but a whole number from 0 to 700
-  is ignored, and the next trip replaces it. A crash or another tab can undo that save, so each
-  total is also kept under a key of its own, in storage that Stet says outlasts a crash.
-- The claims in app.stet and game.stet rest on Stet's experimental model of a page. Apart from
-  dealing and adding up the total, the code isn't proved never to panic.
+- **What you see and press.** Nothing is proved about what's drawn or said, including who won, or
+  that a button or a key asks for the right step. The views aren't handed a meeting, or a friend's
+  points or mark at a light, before its result. But they get the rhythms and can read the address,
+  so they could work those out. That they give nothing away is only tested.
+- **Links and storage.** It's only tested that the page finds the right first try and challenge,
+  that a friend's points and marks survive the link, and that a seal hides its mark. So is that each
+  save writes what it should and spoils nothing else. REVIEWS.md has a case in which a crash brings
+  back an older challenge.
+- **Reloads and other tabs.** It's only tested that neither gives a second go that counts, races or
+  is sent. In one test, two tabs play and reload at random against a plain model, while other tabs
+  open challenges. If two tabs lock in at the same moment, one's mark can replace the other's.
+- **Damaged saves.** A saved first try, challenge or best is checked each time that it's read. A
+  best that isn't a whole number from 0 to 700 is ignored, and the next trip replaces it. A crash or
+  another tab can undo that save, so each total is also kept under a key of its own, in storage that
+  Stet says outlasts a crash.
+- **The code that joins the rules to the page,** in game.stet. It's only tested that it plays each
+  sound that's due, never starts a trip over, counts a trip only once in a tab, and compares a trip
+  with the first try before adding its mark. What is proved there and in app.stet rests on Stet's
+  experimental model of a page.
+- **Panics.** Only dealing and adding up the total are proved never to panic.
 
 These are only tested:
 
