@@ -70,3 +70,73 @@ frames sped up.
   names. None covered another or left the screen.
 
 Sound, touch, screen readers and other browsers weren't tried.
+
+## 2027-01-09, a second look (539b5db)
+
+The code is the same as above, and those two bugs weren't tried again. I found no wrong score and no
+lost data. These three are all in what's shown, and were seen with Chromium's emulation.
+
+### Bugs, worst first
+
+**3. On a small phone held sideways, the wipers and the signal are off the screen.**
+
+- *Input.* Open `?route=7` on a touch screen of 568 by 320, or 592 by 336. Tap "Start driving".
+- *Right answer.* The windshield and the timeline are both in view, as they are at 640 by 360.
+  SPEC.md has the player watch the wipers and the signal, and README.md says that the game fits a
+  phone.
+- *What it did.* The page opens scrolled to its bottom, and stays there after "Start driving" and
+  "Drive on". So "Watch and listen" shows with no wipers, signal, dog, fog or score, and only the
+  timeline's strikes to go by. At 568 by 320 the page is 787 pixels tall, and the picture alone is
+  392. Scrolling to the top shows the wipers, but not the signal or the timeline.
+- *When.* Also at 639 by 360, and with a mouse at 546 by 256, as in a small laptop's window at 250%
+  zoom.
+
+**4. In a high-contrast theme, the timeline has no line at any mark or at the meeting.**
+
+- *Input.* Turn on `forced-colors: active`, as Windows' contrast themes do, dark or light. Open
+  Ann's link from bug 1, start driving, mark 12.50 s and lock it in.
+- *Right answer.* The mark can be seen on the timeline, and the result's three flags stand at 12.50,
+  14.50 and 15.00 s. README.md says that a friend's flag is at the very tick of their mark.
+- *What it did.* Only the labels show, which aren't centered on their ticks. The poles are the color
+  of the background, so the player has no line to place against the strikes. The legend doesn't say
+  which color is the wipers'. In the summary with the light theme, the player's own lines are nearly
+  white on white, and the key draws "Together" and "Your mark" alike.
+
+**5. On a narrow phone, or with larger text, "Watch again" and the help button run off the screen.**
+
+- *Input.* On a touch screen of 360 by 640, set the browser's font size to 20 pixels, start driving
+  and wait for the fog. Or keep the usual font at 288 by 512, which is that phone at 125% zoom.
+- *Right answer.* Each button is on the screen. README.md says that the game fits a phone.
+- *What it did.* "Watch again" runs off the left edge, where no scrolling reaches, and reads
+  "tch again". With a font of 24 pixels it reads "ain". The help button is past the right edge, and
+  the page scrolls sideways to it.
+- *When.* Even at 320 by 640 with the usual font, which is one of the tests' sizes, a touch screen
+  makes the page 336 pixels wide and cuts the help button. With a mouse it fits.
+
+### For the owner to decide
+
+- **A friend named "You" can't be told from the player.** The result has the flags "You 10.00 s" and
+  "You 14.00 s", and says "You got 84. You leads by 84." to a player who got 0.
+- **If copying is refused, trying again covers the buttons.** Each tap on "Challenge a friend" adds
+  a notice that stays until it's closed. At 390 by 664, the second covers the lower half of that
+  button and of "Take a new route". The notice has the link, but not the result's two lines.
+
+### What was tried
+
+All of it was on the built page in Chromium. Most drives had their frames sped up.
+
+- Three older builds (580453f, c4089af and e1d33f3) and then this one, at one address. The best,
+  finished and unfinished first tries, and a challenge with no marks all came through. A tab that
+  still ran the old build went on racing, and the new one carried on from its mark.
+- Sound, at the real pace, started by a tap and by a key. Each strike's tone at route 7's first
+  light began within 20 ms of its time, and both began together at the meeting. Nobody listened.
+- Touch: whole trips, two fingers, a long press and quick taps. Also the help opened in the middle
+  of a drag, two mouse buttons at once, and the slider's other keys.
+- 33 screen sizes from 280 to 2560 pixels wide, at the last light's fog and result.
+- The site in a folder with a space and an accent in its name, and by `index.html`. A link with a
+  tracking parameter and a fragment. Sorting the summary by each column that can be.
+- Names typed through an input method, or with half an emoji, a NUL or a line separator.
+- 3,000 saved routes, a processor six times slower, a frozen tab, and a result left running.
+- The accessibility tree at a mark and at a result, which names each control and has the result.
+
+Real phones, a real screen reader and other browsers weren't tried.
