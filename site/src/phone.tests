@@ -1,7 +1,9 @@
 // The screens of a race fit a phone either way up, or a tablet, with the longest name.
-import test_tabs { BrowserTab, css, open_tab }
+import test_tabs { BrowserTab, css, open_blank_tab, open_tab }
 import ./challenge { Challenge }
-import ./driver { fair_marks, play_light, store_first_try, wait_for_fog }
+import ./driver {
+  anns_link, fair_marks, play_light, skip_to_summary, store_first_try, text_of, wait_for_fog,
+}
 import ./round { HiddenTick }
 import ./trip { Trip }
 
@@ -17,6 +19,15 @@ fn open_challenge(route: Int, letter: Str) -> BrowserTab {
 
 fn open_marked_challenge(letter: Str, marks: [HiddenTick]) -> BrowserTab {
   tab = open_tab("/?{Challenge.to_beat(Trip.resumed(7, marks), letter.repeat(20)).query()}")
+  tab.set_frame_rate(5)
+  tab
+}
+
+fn open_on(link: Str, width: Int, height: Int, has_touch: Bool = true) -> BrowserTab {
+  tab = open_blank_tab()
+  if has_touch { tab.add_touch_screen() }
+  tab.resize(width, height)
+  tab.visit(link)
   tab.set_frame_rate(5)
   tab
 }
@@ -111,4 +122,25 @@ test "a race's summary fits across, with the whole name" {
   for box in tab.bounding_boxes(css("th:last-child *")) { expect box.height <= heading.height }
   expect heading.height > 40.0
     and not tab.overflows_horizontally(css("th:last-child button > span"))
+}
+
+test "on a tablet, a race's summary has both players' points whole, beside wide pictures" {
+  set_time_limit(3m)
+  name = each("Ann", "WWWWWWWWWWWWWWWWWWWW")
+  tab = open_on(anns_link.replace("Ann", name), 780, 360)
+  skip_to_summary(tab, [280, 400, 360, 480, 330, 420, 440])
+  expect text_of(tab, ".race") == "{name} wins, 560 to 540."
+  for width in [768, 770, 780, 800, 810, 820, 822] {
+    tab.resize(width, 1080)
+    expect text_of(tab, ".scored") == "84 | 86 | 36 | 80 | 82 | 80 | 92"
+    expect text_of(tab, ".theirs") == "84 | 86 | 62 | 62 | 94 | 96 | 76"
+    expect not tab.overflows_horizontally(css("html, [aria-label='Your lights'], td"))
+    expect tab.bounding_boxes(css("td svg")).all(picture => picture.width >= 200.0)
+
+    // The rows are cards at 768, which have no headings.
+    if width > 768 {
+      expect text_of(tab, "th:last-child") == name
+      expect not tab.overflows_horizontally(css("th:last-child, th:last-child span"))
+    }
+  }
 }
