@@ -86,6 +86,11 @@ These must always hold:
 read in the address, too. Whoever runs the game's code can unseal the marks, but they could as well
 deal the route's meetings from its number.
 
+## Screens
+
+- **The summary** shows both players' points whole at every width, with no sideways scrolling. From
+  390 pixels up, with the usual font, its pictures are at least 200 wide.
+
 ## The rules
 
 A tick is a twentieth of a second. The preview ends at 8 seconds, and the timeline at 24. The *wait*

@@ -1,7 +1,7 @@
 header { display: flex; align-items: center; gap: 1.25rem; min-height: 3.75rem; padding-inline: 0.5rem }
 
-h1 { flex: 1; margin: 0; font-family: var(--font-title); font-size: 1.65rem; font-weight: 600; white-space: nowrap }
-h1 span { color: var(--part) }
+h1 { flex: 1; margin: 0; font-family: var(--font-title); font-size: 1.65rem; font-weight: 600 }
+h1 span { color: var(--part); white-space: nowrap }
 h1 i { color: var(--dim); font-weight: 400 }
 
 .tools { display: flex }

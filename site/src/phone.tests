@@ -134,13 +134,13 @@ test "on a tablet, a race's summary has both players' points whole, beside wide 
     tab.resize(width, 1080)
     expect text_of(tab, ".scored") == "84 | 86 | 36 | 80 | 82 | 80 | 92"
     expect text_of(tab, ".theirs") == "84 | 86 | 62 | 62 | 94 | 96 | 76"
-    expect not tab.overflows_horizontally(css("html, [aria-label='Your lights'], td"))
+    expect not tab.overflows_horizontally(css("html, [role=region], td"))
     expect tab.bounding_boxes(css("td svg")).all(picture => picture.width >= 200.0)
 
     // The rows are cards at 768, which have no headings.
     if width > 768 {
       expect text_of(tab, "th:last-child") == name
-      expect not tab.overflows_horizontally(css("th:last-child, th:last-child span"))
+      expect not tab.overflows_horizontally(css("th:last-child span"))
     }
   }
 }

@@ -11,6 +11,12 @@
 .top button, .top input { min-height: 2.75rem }
 .top .primary { font-weight: 650 }
 
+/* Each column is as wide as its figures need, in any font. The pictures have a share of the table,
+   and never less than 200 pixels inside their padding. */
+.summary :global(table) { table-layout: auto; min-width: 0 }
+.summary :global(th:nth-child(2)) { width: 40%; min-width: calc(200px + 1.5rem) }
+.summary :global(th:last-child) { width: 8rem; min-width: 4.5rem }
+
 /* A friend's name wraps in its column's heading, where the table would cut it short. */
 .summary :global(th:last-child *) { height: auto; text-align: end; white-space: normal; overflow-wrap: anywhere }
 
@@ -41,8 +47,12 @@ line { stroke: currentColor; stroke-width: 2.5; vector-effect: non-scaling-strok
 .key span { padding-left: 0.5em; border-left: 2.5px solid }
 .key .friend { overflow: clip; border-left-style: dashed; overflow-wrap: anywhere }
 
-@media (max-width: 40rem) {
+@media (max-width: 56rem) {
   .summary { padding: 1rem }
+  .summary :global(th:nth-child(2)) { width: 30% }
+}
+
+@media (max-width: 40rem) {
   .top .row, .top button { flex: 1 1 auto }
   .top label { width: 100% }
 }

@@ -18,16 +18,16 @@ pub data Line { light: Int, street: Text, wait: Int, miss: Int, points: Int, fri
 pub Line is fields.Fields
 
 const own_columns: List<data_table.Column> = [
-  data_table.column("street", "Light", sortable: false, width: 150),
+  data_table.column("street", "Light", sortable: false),
   data_table.column("ribbons", "How it played out", sortable: false, has_data: false),
-  data_table.column("wait", "Wait", width: 110, numeric: true),
-  data_table.column("miss", "Your mark", width: 140, numeric: true),
-  data_table.column("points", "Points", width: 100, numeric: true),
+  data_table.column("wait", "Wait", numeric: true),
+  data_table.column("miss", "Your mark", numeric: true),
+  data_table.column("points", "Points", numeric: true),
 ]
 
 fn columns_for(race: Race?) -> List<data_table.Column> {
   friend = race?.friend else return own_columns
-  own_columns + [data_table.column("friend", friend, width: 130, numeric: true)]
+  own_columns + [data_table.column("friend", friend, numeric: true)]
 }
 
 fn lines_of(guesses: [Guess], race: Race?) -> List<Line> {
