@@ -90,6 +90,9 @@ deal the route's meetings from its number.
 
 - **The summary** shows both players' points whole at every width, with no sideways scrolling. From
   390 pixels up, with the usual font, its pictures are at least 200 wide.
+- **On a screen that's wider than it is tall,** from 540 by 256 pixels up, the wipers, the signal,
+  the dog and the timeline are in view together as each preview begins. The page scrolls to its top
+  then, on any screen. On a short one, you may have to scroll down to a button.
 
 ## The rules
 

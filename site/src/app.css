@@ -29,7 +29,13 @@
   }
 }
 
-/* On a phone that's held sideways, the timeline goes beside the picture. */
-@media (max-height: 32rem) and (min-width: 40rem) {
-  .car:has(:global(.scene)) { display: grid; grid-template-columns: 1fr 2fr; align-items: center }
+/* On a phone that's held sideways, the timeline goes beside the picture. The least width is in
+   pixels, since a larger font leaves even less room to stack them. */
+@media (max-height: 32rem) and (min-width: 480px) and (orientation: landscape) {
+  .car:has(:global(.scene)) {
+    display: grid;
+    grid-template: auto auto / minmax(0, 1fr) minmax(0, 2fr);
+    align-items: center;
+    height: auto;
+  }
 }

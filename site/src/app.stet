@@ -33,6 +33,13 @@ claim never uses Storage.set except [
 claim never uses session.Session.apply except [game.act]
 claim never uses session.Session.carry_on except [game.carry_on]
 
+// On a short screen, the button that began the preview may be far below the picture.
+task show_preview {
+  run while game.screen == :driving and game.phase == :watching
+
+  Window.scroll("html", 0, 0)
+}
+
 view Page() {
   <div
     class="page dark"

@@ -40,3 +40,10 @@
   .message:has(.race) { gap: 0.5rem; line-height: 1.3 }
   .message h2 { font-size: 1.15rem }
 }
+
+/* On a small phone that's held sideways, the buttons are under the words, and as high as a result
+   lets them be. */
+@media (max-height: 32rem) and (max-width: 40rem) and (orientation: landscape) {
+  .panel { gap: 0.25rem; padding-block: 0.4rem }
+  .message { min-height: 5.4rem }
+}

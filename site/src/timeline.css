@@ -134,3 +134,9 @@
   /* The meeting's label is too wide here to fit between the axis's. */
   .track:has(.meeting) + .axis { visibility: hidden }
 }
+
+/* Beside the picture, the timeline has two thirds of the width, and must fit under the header. */
+@media (max-height: 32rem) and (min-width: 480px) and (orientation: landscape) {
+  .legend { font-size: min(0.75rem, 2vw) }
+  .track { height: min(5.5rem, 100dvh - 8.25rem) }
+}
