@@ -78,6 +78,11 @@ class Browser:
         os.close(self.commands)
         os.close(self.answers)
 
+    def crash(self):
+        self.kill()
+        time.sleep(1)  # Its other processes may still hold the profile's locks.
+        self.start()
+
     def send(self, method, session=None, **params):
         self.last_id += 1
         command = {"id": self.last_id, "method": method, "params": params}
@@ -128,11 +133,11 @@ class Tab:
             raise RuntimeError(answer["result"].get("description"))
         return answer["result"].get("value")
 
-    def wait_until(self, condition):
-        deadline = time.monotonic() + PATIENCE_SECONDS
+    def wait_until(self, condition, seconds=PATIENCE_SECONDS):
+        deadline = time.monotonic() + seconds
         while not self.run(f"Boolean({condition})"):
             if time.monotonic() > deadline:
-                raise RuntimeError(f"never true: {condition}")
+                raise TimeoutError(f"never true: {condition}")
             time.sleep(0.02)
 
     def settle(self):
@@ -155,6 +160,14 @@ class Tab:
             width=screen.width, height=screen.height, deviceScaleFactor=1, mobile=screen.has_touch,
         )
         self.screen = screen
+
+    def expect_text(self, selector, wanted):
+        """Gives the page time, since what a crash took comes back a moment after it opens."""
+        text = f"document.querySelector({json.dumps(selector)})?.textContent"
+        try:
+            self.wait_until(f"{text} == {json.dumps(wanted)}", seconds=10)
+        except TimeoutError:
+            raise AssertionError(f"{selector} says {self.run(text)!r}, and not {wanted!r}") from None
 
     def press(self, label):
         """Clicks a button, after giving it the focus, which scrolls to it as a person would."""

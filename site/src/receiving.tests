@@ -1,6 +1,8 @@
 // What the title screen makes of a link's challenge.
 import test_tabs { BrowserTab, css, open_blank_tab, open_tab, role }
-import ./driver { anns_link, fair_marks, shared_link, skip_to_summary, store_first_try, text_of }
+import ./driver {
+  anns_link, bos_link, fair_marks, shared_link, skip_to_summary, store_first_try, text_of,
+}
 
 with test_tabs
 
@@ -91,6 +93,15 @@ test "a title screen follows other tabs' challenges, unless its own link has one
   expect news(plain) == ann_scored
   _ = open_tab(nameless_link)
   expect news(plain) == "Your friend scored 562 on route 7." and news(linked) == ann_scored
+}
+
+test "reloading a link makes it the challenge again, and another tab keeps to its own" {
+  cy_scored = "Cy scored 606 on route 7."
+  (first, second) = (open_tab(anns_link), open_tab(bos_link.replace("Bo", "Cy")))
+  third = open_tab("/?route=7")
+  expect [news(first), news(second), news(third)] == [ann_scored, cy_scored, cy_scored]
+  first.reload()
+  expect [news(first), news(second), news(third)] == [ann_scored, cy_scored, ann_scored]
 }
 
 test "with storage full, a link's challenge still comes before the saved one" {

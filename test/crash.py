@@ -1,0 +1,33 @@
+#!/usr/bin/env python3
+"""A link that's opened after Chromium was killed stays the route's challenge."""
+import time
+
+from browser import ANN, Browser
+
+CY = "?route=7&from=Cy&beat=100-70-36-100-100-100-100&marks=d38f-9668-2cb4-3813-dd00-d817-1c75"
+
+
+def expect_to_race_cy(browser):
+    tab = browser.open("")
+    tab.expect_text(".race", "Cy scored 606 on route 7.")
+    tab.press("Carry on")
+    tab.expect_text(".race", "Cy got 100. Cy leads by 16.")
+    tab.expect_text(".flag.friend", "Cy 14.50 s")
+    browser.open("?route=7").expect_text(".race", "Cy scored 606 on route 7.")
+
+
+with Browser() as browser:
+    browser.open(ANN)
+    time.sleep(2)
+    browser.crash()
+
+    tab = browser.open(CY)
+    tab.press("Start driving")
+    tab.play_light(280)
+    tab.expect_text(".race", "Cy got 100. Cy leads by 16.")
+    expect_to_race_cy(browser)
+
+    # It outlasts a second crash too.
+    time.sleep(2)
+    browser.crash()
+    expect_to_race_cy(browser)
