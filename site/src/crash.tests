@@ -1,0 +1,75 @@
+// A route's challenge is the one whose link was opened last, crash or no crash.
+import random
+import test_tabs { BrowserTab, TabStorageArea, open_tab, wait }
+import ./driver { text_of }
+
+with test_tabs
+
+data Snapshot { local: Map<Text, Text?>, unsent: Map<Text, Text?> }
+
+fn texts_in(tab: BrowserTab, area: TabStorageArea) -> Map<Text, Text?> {
+  Map.of(tab.stored_keys(area), key => (key, tab.stored(area, key)))
+}
+
+fn snapshot() -> Snapshot {
+  tab = open_tab("/")
+  found = Snapshot { local: texts_in(tab, :local), unsent: texts_in(tab, :unsent) }
+  tab.close()
+  found
+}
+
+fn put_back(tab: BrowserTab, area: TabStorageArea, texts: Map<Text, Text?>, is_heard: Bool) {
+  for key in tab.stored_keys(area) + texts.keys() {
+    tab.store(area, key, texts.get(key) else none, is_heard: is_heard)
+  }
+}
+
+// Takes the storage back to what was last on disk, and returns what it had been.
+fn crash(on_disk: Snapshot) -> Snapshot {
+  lost = snapshot()
+  tab = open_tab("/")
+  put_back(tab, :local, on_disk.local, false)
+  put_back(tab, :unsent, on_disk.unsent, false)
+  tab.close()
+  wait(5s)
+  lost
+}
+
+// A moment after a page has opened, Stet makes `:unsent` what it was at the crash, even over what
+// has been saved there since.
+fn recover(tab: BrowserTab, lost: Snapshot) { put_back(tab, :unsent, lost.unsent, true) }
+
+fn open_link(route: Int, friend: Str) -> BrowserTab {
+  open_tab("/?route={route}&from={friend}&beat=0-0-0-0-0-0-0")
+}
+
+fn expect_challenge(route: Int, friend: Str) {
+  tab = open_tab("/?route={route}")
+  expect text_of(tab, ".race") == "{friend} scored 0 on route {route}."
+  tab.close()
+}
+
+test "however links are opened between crashes, each route has the one that was opened last" {
+  set_time_limit(10m)
+  var rng = random.new(each(1, 2, 3, 4))
+  var on_disk = snapshot(), latest = Map<Int, Text>()
+  for turn in 0..6 {
+    lost = if rng.below(3) > 0 { some(crash(on_disk)) } else { none }
+
+    // Some links are closed at once, and some are still open at the recovery.
+    var tabs = List<BrowserTab>()
+    for link in 0..rng.below(3) {
+      (route, friend) = (7 + rng.below(2), "F{turn}-{link}")
+      latest[route] = friend
+      tab = open_link(route, friend)
+      if rng.below(2) == 0 { tab.close() } else { tabs.push(tab) }
+    }
+
+    if tabs.is_empty() { tabs.push(open_tab("/")) }
+    if lost is some(before) { recover(tabs[0], before) }
+    for tab in tabs { tab.close() }
+
+    for route, friend in latest { expect_challenge(route, friend) }
+    if rng.below(3) == 0 { on_disk = snapshot() }
+  }
+}
