@@ -51,9 +51,9 @@ cleared, every route is new. So is a route that was driven before the game kept 
   "Your friend". An emoji or a letter with its accents is one character. A name also stops at 1,000
   bytes, which only heaps of accents reach, so that no link can fill the storage.
 - **Receiving.** Opening a link, or reloading it, makes it the route's *challenge*, in place of any
-  earlier one. The title screen gives its total whenever it's for that route, by a link or to carry
-  on. A tab keeps to the challenge in its own link, even if the storage is full or another tab opens
-  another. A tab without one follows the saved challenge.
+  earlier one, crash or no crash. The title screen gives its total whenever it's for that route, by
+  a link or to carry on. A tab keeps to the challenge in its own link, even if the storage is full
+  or another tab opens another. A tab without one follows the saved challenge.
 - Opening your own link does replace a friend's challenge on that route, and opening theirs again
   brings it back.
 - Unless `beat` is seven even numbers from 0 to 100, the title screen says that the challenge is
@@ -81,10 +81,20 @@ These must always hold:
 - A friend's flag or line is at the very tick of their first mark, and that mark scores the points
   shown for them.
 - A challenge, with its marks, never changes a deal, a first mark, the player's points or the best.
+- A crash never puts an older challenge in place of one that was opened since, within the limits
+  below.
 
-**The limit:** anyone can edit a link, so a challenge is taken on trust. Its name and points can be
-read in the address, too. Whoever runs the game's code can unseal the marks, but they could as well
-deal the route's meetings from its number.
+**The limits:**
+
+- Anyone can edit a link, so a challenge is taken on trust. Its name and points can be read in the
+  address, too. Whoever runs the game's code can unseal the marks, but they could as well deal the
+  route's meetings from its number.
+- A crash hides the latest saves for a moment after the page next opens. The browser can't tell
+  whether a link that's opened in that moment came after a hidden one, so **the device's clock
+  decides.** If that has been set back since an earlier link to the route was opened, the earlier
+  one may win. Reloading the link that you want mends it.
+- A link can't be remembered if the storage is full, or if the browser is killed in the instant
+  before it has reached the disk.
 
 ## Screens
 
@@ -149,6 +159,9 @@ as given. Reading and writing them, in a link or in the browser's storage, is on
 - **A challenge doesn't change the game.** No deal, mark or score depends on it, and a new route has
   none. It isn't swapped during a drive, though carrying on after a reload takes whichever challenge
   the route has by then.
+- **Of two saved challenges, the one that was opened later is chosen.** A link counts as later than
+  the challenge that it found saved, whatever the clock says, and than any whose time the clock has
+  passed. Stamping it with its time changes nothing else in it.
 - **A replay's own points and marks are never sent.** It sends those of the route's first marks, or
   none if one is missing. Any other trip sends its own. The points are always seven even numbers.
 - **"See who won" counts nothing.** It goes to the summary of the first marks, only if that try is
@@ -162,8 +175,10 @@ Where the proofs stop:
   so they could work those out. That they give nothing away is only tested.
 - **Links and storage.** It's only tested that the page finds the right first try and challenge,
   that a friend's points and marks survive the link, and that a seal hides its mark. So is that each
-  save writes what it should and spoils nothing else. REVIEWS.md has a case in which a crash brings
-  back an older challenge.
+  save writes what it should and spoils nothing else.
+- **Crashes.** Each challenge is saved twice, since a crash can undo one copy and Stet's recovery
+  can undo the other. It's only tested that the latest is always in one of them. One test opens
+  links between simulated crashes at random, and another kills a real Chromium.
 - **Reloads and other tabs.** It's only tested that neither gives a second go that counts, races or
   is sent. In one test, two tabs play and reload at random against a plain model, while other tabs
   open challenges. If two tabs lock in at the same moment, one's mark can replace the other's.
@@ -228,7 +243,7 @@ It's all in site/src.
 
 | Files | What they hold |
 |-|-|
-| rhythm, round, score, stop, trip, first_try, offer, seal, challenge, race, session, best | The rules and their claims, with no vars or views |
+| rhythm, round, score, stop, trip, first_try, offer, seal, challenge, opening, race, session, best | The rules and their claims, with no vars or views |
 | route, demo | The seven lights and how each is dealt, and the title screen's round |
 | motion, ribbon, track, cue, words | What to draw, sound and say, as plain functions |
 | game, logbook, keys, sound, share | The page's state, its clock and its effects |

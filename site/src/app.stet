@@ -24,6 +24,7 @@ with Speaker = WebAudio {}
 claim never uses Storage.set except [
   logbook.add_marks,
   logbook.save_challenge,
+  logbook.restore_challenges,
   share.save_name,
   game.save_best,
   sound.toggle_mute,

@@ -73,3 +73,33 @@ test "however links are opened between crashes, each route has the one that was 
     if rng.below(3) == 0 { on_disk = snapshot() }
   }
 }
+
+// Saves Ann's challenge to route 7 in both copies, with these fields after her points.
+fn store_anns(more_fields: Str) {
+  tab = open_tab("/")
+  text = `{"route":7,"name":"Ann","points":[0,0,0,0,0,0,0]` + more_fields + "}"
+  for area in [TabStorageArea.local, :unsent] { tab.store(area, "challenge/7", text) }
+  tab.close()
+}
+
+test "a link outlasts a saved challenge that has no time, or is from a clock that was ahead" {
+  store_anns(each("", `,"opened_at":"2099-01-01T00:00:00.000Z"`))
+  expect_challenge(7, "Ann")
+  on_disk = snapshot()
+
+  // First the recovery brings Ann's back, and then a crash does.
+  tab = open_link(7, "Cy")
+  recover(tab, on_disk)
+  tab.close()
+  expect_challenge(7, "Cy")
+  lost = crash(on_disk)
+  recover(open_tab("/"), lost)
+  expect_challenge(7, "Cy")
+}
+
+test "a copy that's damaged gives way to the other" {
+  open_link(7, "Cy").close()
+  tab = open_tab("/")
+  tab.store(each(TabStorageArea.local, :unsent), "challenge/7", `{"route":7,"na`, is_heard: false)
+  expect_challenge(7, "Cy")
+}

@@ -73,10 +73,15 @@ pub live dare = @offered_challenge.map(offered => words.dare(offered))
 // Another tab may save something while the title screen is up, and so may the recovery from a
 // crash.
 live other_tries = storage.watch(logbook.prefix, on.outside_change: update_title())
-live other_challenges = storage.watch(logbook.challenge_prefix, on.outside_change: update_title())
+live other_challenges = storage.watch(logbook.challenge_prefix, on.outside_change: hear_challenges())
 
 task remember_challenge {
   if linked_challenge() is some(linked) { logbook.save_challenge(linked) }
+}
+
+fn hear_challenges() {
+  logbook.restore_challenges()
+  update_title()
 }
 
 fn update_title() {

@@ -1,8 +1,10 @@
 // The first tries and the challenges that the browser keeps. They're in `:unsent`, which outlasts a
 // crash, and each has a key of its own, so damage to one can't spoil another.
 import json
+import page
 import ./challenge { Challenge }
 import ./first_try { FirstTry }
+import ./opening
 import ./route { Route }
 import ./seal { Seal }
 import ./trip { Trip }
@@ -39,9 +41,15 @@ fn save(route: Route, first_try: FirstTry) -> Bool {
   Storage.set(:unsent, "{prefix}{route}", json.encode(first_try))
 }
 
-// A challenge that's damaged counts as none.
+// A challenge has a second copy in `:local`. A crash can take that one back to an older challenge,
+// and the recovery a moment after the page opens can do the same to `:unsent`, so the later counts.
 pub fn challenge_at(route: Route) -> Challenge? {
-  text = try Storage.get(:unsent, "{challenge_prefix}{route}")
+  opening.latest(challenge_in(:local, route), challenge_in(:unsent, route))
+}
+
+// A challenge that's damaged counts as none.
+fn challenge_in(area: page.StorageArea, route: Route) -> Challenge? {
+  text = try Storage.get(area, "{challenge_prefix}{route}")
   saved = json.try_decode<Challenge>(text) else try without_damaged_seals(text)
   if saved.route == route { saved } else { none }
 }
@@ -59,6 +67,25 @@ fn without_damaged_seals(text: Str) -> Challenge? {
 }
 
 // If the storage is full, the link still has the challenge.
-pub fn save_challenge(challenge: Challenge) {
-  _ = Storage.set(:unsent, "{challenge_prefix}{challenge.route}", json.encode(challenge))
+pub fn save_challenge(linked: Challenge) {
+  challenge = opening.opened(linked, Clock.now(), challenge_at(linked.route))
+  put_challenge(:unsent, challenge)
+  put_challenge(:local, challenge)
+}
+
+// Gives `:unsent` each challenge that a recovery has taken from it, so that another crash can't
+// lose it.
+pub fn restore_challenges() {
+  for key in Storage.keys(:local) {
+    route = route_named_by(key) else continue
+    if Storage.get(:local, key) == Storage.get(:unsent, key) { continue }
+    latest = challenge_at(route) else continue
+    if challenge_in(:unsent, route) != latest { put_challenge(:unsent, latest) }
+  }
+}
+
+fn route_named_by(key: Str) -> Route? { Route.of(try key.strip_prefix(challenge_prefix)?.to_int()) }
+
+fn put_challenge(area: page.StorageArea, challenge: Challenge) {
+  _ = Storage.set(area, "{challenge_prefix}{challenge.route}", json.encode(challenge))
 }
