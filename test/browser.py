@@ -1,4 +1,5 @@
 """Drives the built page in Chromium, for the scripts that need more than Stet's test tabs have."""
+import base64
 import collections
 import functools
 import http.server
@@ -160,6 +161,25 @@ class Tab:
             width=screen.width, height=screen.height, deviceScaleFactor=1, mobile=screen.has_touch,
         )
         self.screen = screen
+
+    def set_contrast_theme(self, scheme):
+        features = {"forced-colors": "active", "prefers-color-scheme": scheme}
+        listed = [{"name": name, "value": value} for name, value in features.items()]
+        self.send("Emulation.setEmulatedMedia", features=listed)
+
+    def pixels(self):
+        """What the window shows once its fades are over, as rows of red, green, blue and opacity."""
+        self.run("document.getAnimations().forEach(animation => animation.finish())")
+        png = self.send("Page.captureScreenshot", optimizeForSpeed=True)["data"]
+        width, encoded = self.run(f"""(async () => {{
+          const picture = await createImageBitmap(new Blob([Uint8Array.fromBase64("{png}")]))
+          const canvas = new OffscreenCanvas(picture.width, picture.height).getContext("2d")
+          canvas.drawImage(picture, 0, 0)
+          const {{data}} = canvas.getImageData(0, 0, picture.width, picture.height)
+          return [picture.width, new Uint8Array(data).toBase64()]
+        }})()""")
+        data = base64.b64decode(encoded)
+        return [data[start : start + 4 * width] for start in range(0, len(data), 4 * width)]
 
     def expect_text(self, selector, wanted):
         """Gives the page time, since what a crash took comes back a moment after it opens."""
