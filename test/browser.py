@@ -25,7 +25,9 @@ CLOCK = """
   window.requestAnimationFrame = run => request(() => run(now += msPerFrame))
 """
 
-Screen = collections.namedtuple("Screen", "width height has_touch font", defaults=[True, 16])
+Screen = collections.namedtuple(
+    "Screen", "width height has_touch font pixel_ratio", defaults=[True, 16, 1]
+)
 
 
 class Files(http.server.SimpleHTTPRequestHandler):
@@ -158,7 +160,8 @@ class Tab:
             self.send("Emulation.setTouchEmulationEnabled", enabled=screen.has_touch)
         self.send(
             "Emulation.setDeviceMetricsOverride",
-            width=screen.width, height=screen.height, deviceScaleFactor=1, mobile=screen.has_touch,
+            width=screen.width, height=screen.height,
+            deviceScaleFactor=screen.pixel_ratio, mobile=screen.has_touch,
         )
         self.screen = screen
 

@@ -8,6 +8,9 @@ import math
 from browser import ANN, Browser, Screen
 
 TIMELINE_END = 480
+MEETINGS = [290, 417, 453, 453, 345, 397, 431]
+ANNS_MARKS = [300, 400, 400, 400, 340, 400, 400]
+MARK = 250
 
 
 def luminance(color):
@@ -29,7 +32,8 @@ class Picture:
 
     def box(self, selector):
         found = f"document.querySelector({json.dumps(selector)})"
-        return self.tab.run(f"{found}.getBoundingClientRect().toJSON()")
+        box = self.tab.run(f"{found}.getBoundingClientRect().toJSON()")
+        return {side: length * self.tab.screen.pixel_ratio for side, length in box.items()}
 
     def colors(self, left, right, box):
         """For each color between left and right, how many of the box's rows have it."""
@@ -41,9 +45,9 @@ class Picture:
 
     def line(self, what, x, box):
         """The color of an upright line at x, which has to stand out for much of the box's height."""
-        beside = range(int(max(box["left"], x - 30)), int(min(box["right"], x + 30)), 3)
-        ground = sum((self.colors(at, at + 1, box) for at in beside), collections.Counter())
-        ground = ground.most_common(1)[0][0]
+        across = range(math.ceil(box["left"]), int(box["right"]), 13)
+        colors = sum((self.colors(at, at + 1, box) for at in across), collections.Counter())
+        ground = colors.most_common(1)[0][0]
         for color, count in self.colors(x - 1, x + 1, box).most_common():
             if contrast(color, ground) >= 4.5 and count >= 0.35 * box["height"]:
                 return color
@@ -56,7 +60,7 @@ class Picture:
 
     def entry(self, selector):
         box = self.box(selector)
-        return self.line(f"the sample in {selector}", box["left"] + 1.5, box)
+        return self.line(f"the sample in {selector}", box["left"] + 1.5 * self.tab.screen.pixel_ratio, box)
 
 
 def expect_to_match(drawn, entries):
@@ -66,9 +70,9 @@ def expect_to_match(drawn, entries):
         assert is_right, f"{name} is drawn as {color}, and the entry for {other} is {entry}"
 
 
-def read_key(tab):
-    picture = Picture(tab, ".key")
-    return {kind: picture.entry(f".key .{kind}") for kind in ("mark", "meeting", "friend")}
+def read_entries(tab, selector, kinds):
+    picture = Picture(tab, selector)
+    return {kind: picture.entry(f"{selector} .{kind}") for kind in kinds}
 
 
 def read_lines(tab, selector, ticks):
@@ -76,25 +80,60 @@ def read_lines(tab, selector, ticks):
     return {kind: picture.line_at_tick(selector, tick) for kind, tick in ticks.items()}
 
 
+def read_strikes(tab, parts):
+    picture = Picture(tab, ".track")
+    track = picture.box(".track")
+    colors = {}
+    for part in parts:
+        strike = picture.box(f".strikes.{part} line:nth-of-type(2)")
+        box = {**strike, "left": track["left"], "right": track["right"]}
+        colors[part] = picture.line(f"a strike of the {part}", strike["left"], box)
+    return colors
+
+
+def lines_at(light):
+    """The ticks of a light's lines, but for two that share their pixels and so have both colors."""
+    meeting, anns = MEETINGS[light], ANNS_MARKS[light]
+    return {"mark": MARK} | ({"meeting": meeting, "friend": anns} if abs(anns - meeting) >= 10 else {})
+
+
+def play_and_read_poles(tab, light, parts):
+    tab.wait_for_fog()
+    tab.mark(MARK)
+    read_lines(tab, ".track", {"mark": MARK})
+
+    # Only a phone gives each rhythm a lane, where no strike is behind another.
+    if tab.screen.has_touch:
+        expect_to_match(read_strikes(tab, parts), read_entries(tab, ".legend", parts))
+
+    tab.press("Lock it in")
+    tab.press("Skip the wait")
+    return read_lines(tab, ".track", lines_at(light))
+
+
+def race_ann(tab):
+    tab.press("Start driving")
+    first_poles = play_and_read_poles(tab, 0, ["wipers", "signal"])
+    tab.expect_text(".points", "38 points")
+    tab.expect_text(".race", "Ann got 84. Ann leads by 46.")
+    for _ in range(5):
+        tab.press("Drive on")
+        tab.play_light(MARK)
+    tab.press("Drive on")
+    last_poles = play_and_read_poles(tab, 6, ["wipers", "signal", "dog"])
+    tab.press("Head home")
+
+    key = read_entries(tab, ".key", ["mark", "meeting", "friend"])
+    pictures = [read_lines(tab, f"[aria-rowindex='{i + 2}'] svg", lines_at(i)) for i in range(7)]
+    for lines in [first_poles, last_poles, *pictures]:
+        expect_to_match(lines, key)
+
+
 for scheme in ("dark", "light"):
-    with Browser() as browser:
-        tab = browser.open(ANN)
-        tab.set_screen(Screen(1280, 800, has_touch=False))
-        tab.set_contrast_theme(scheme)
-        tab.press("Start driving")
-        tab.wait_for_fog()
-        tab.mark(250)
-        read_lines(tab, ".track", {"mark": 250})
-
-        tab.press("Lock it in")
-        tab.press("Skip the wait")
-        tab.expect_text(".points", "38 points")
-        tab.expect_text(".race", "Ann got 84. Ann leads by 46.")
-        alder_street = {"mark": 250, "meeting": 290, "friend": 300}
-        read_lines(tab, ".track", alder_street)
-
-        for light in range(1, 7):
-            tab.press("Drive on")
-            tab.play_light(220)
-        tab.press("Head home")
-        expect_to_match(read_lines(tab, "td svg", alder_street), read_key(tab))
+    for screen in (Screen(1000, 600, has_touch=False), Screen(390, 600, pixel_ratio=2)):
+        print(f"{scheme}, {screen}", flush=True)
+        with Browser() as browser:
+            tab = browser.open(ANN)
+            tab.set_screen(screen)
+            tab.set_contrast_theme(scheme)
+            race_ann(tab)
