@@ -103,6 +103,9 @@ These must always hold:
 - **On a screen that's wider than it is tall,** from 540 by 256 pixels up, the wipers, the signal,
   the dog and the timeline are in view together as each preview begins. The page scrolls to its top
   then, on any screen. On a short one, you may have to scroll down to a button.
+- **In a contrast theme,** dark or light, the timeline, the summary's pictures and their key keep the
+  game's colors on a dark ground. So each pole and line shows, and matches its entry in the legend or
+  the key.
 
 ## The rules
 

@@ -25,6 +25,9 @@ h1 i { color: var(--dim); font-weight: 400 }
 .total { margin: 0; color: var(--dim); white-space: nowrap }
 .total b { display: inline-block; min-width: 3ch; color: var(--ink); font-size: 1.15rem }
 
+/* A contrast theme takes away the red lamp. */
+@media (forced-colors: active) { .progress li[aria-current="step"] { border-width: 3px } }
+
 @media (max-width: 50rem), (max-height: 32rem) {
   header { min-height: 3rem }
   h1 { font-size: 1.25rem }

@@ -47,6 +47,15 @@ line { stroke: currentColor; stroke-width: 2.5; vector-effect: non-scaling-strok
 .key span { padding-left: 0.5em; border-left: 2.5px solid }
 .key .friend { overflow: clip; border-left-style: dashed; overflow-wrap: anywhere }
 
+/* In a contrast theme, the pictures and their key keep their colors, as the timeline does. The
+   ribbons fade, so that the lines stand out from them. */
+@media (forced-colors: active) {
+  svg, .key { forced-color-adjust: none; background: var(--night) }
+  svg { box-shadow: 0 0 0 3px var(--night) }
+  .ribbon { opacity: 0.45 }
+  .key { padding: 0.5rem }
+}
+
 @media (max-width: 56rem) {
   .summary { padding: 1rem }
   .summary :global(th:nth-child(2)) { width: 30% }

@@ -122,6 +122,12 @@
 .axis span:last-child { translate: -100% }
 .axis .covered { visibility: hidden }
 
+/* Color is what tells the rhythms and the flags apart, so in a contrast theme the timeline keeps its
+   own, on the ground that they were chosen for. */
+@media (forced-colors: active) {
+  .timeline { forced-color-adjust: none; background: var(--night); color: var(--ink) }
+}
+
 @media (max-width: 40rem), (max-height: 32rem) {
   .timeline { display: flex; flex-direction: column; padding: 0.5rem 1rem 0 }
   .legend { gap: 0 0.6rem; font-size: min(0.75rem, 3vw) }
