@@ -2,7 +2,8 @@
 import test_tabs { BrowserTab, css, open_blank_tab, open_tab }
 import ./challenge { Challenge }
 import ./driver {
-  anns_link, fair_marks, play_light, skip_to_summary, store_first_try, text_of, wait_for_fog,
+  anns_link, fair_marks, meetings, play_light, skip_to_summary, store_first_try, text_of,
+  wait_for_fog,
 }
 import ./round { HiddenTick }
 import ./trip { Trip }
@@ -169,4 +170,28 @@ test "on a small phone held sideways, each preview begins with the rhythms and t
   for label in ["Carry on", "Drive on"] { tab.click(label) }
   expect text_of(tab, ".street text") == "Kennel Row" and tab.count(css(".dog.asleep")) == 0
   expect_preview_in_view(tab, width, height)
+}
+
+fn expect_whole_buttons(tab: BrowserTab, count: Int) {
+  for (width, height) in [(280, 653), (288, 512), (320, 640)] {
+    tab.resize(width, height)
+    boxes = tab.bounding_boxes(css("button"))
+    expect boxes.size == count
+    for box in boxes { expect box.x >= 0.0 and box.x + box.width <= F64(width) }
+    expect not tab.overflows_horizontally(css("html, button"))
+  }
+}
+
+test "on a narrow touch screen, each button is whole under the fog, and with a total of 700" {
+  set_time_limit(3m)
+  tab = open_on(anns_link, 320, 640)
+  tab.tap("Start driving")
+  wait_for_fog()
+  expect_whole_buttons(tab, 6)
+
+  store_first_try(tab, meetings)
+  tab.reload()
+  tab.tap("Carry on")
+  expect text_of(tab, ".total") == "700"
+  expect_whole_buttons(tab, 3)
 }
