@@ -33,7 +33,9 @@ MEASURES = """
         left = Math.max(left, box(outer).left)
         right = Math.min(right, box(outer).right)
       }
-      return [box(e), box(contents)].some(part => part.left < left - 0.5 || part.right > right + 0.5)
+      // A field has no contents to measure.
+      const parts = [box(e), box(contents)].filter(part => part.width > 0)
+      return parts.some(part => part.left < left - 0.5 || part.right > right + 0.5)
     }).map(e => `"${named(e)}" is cut off`)
   }
 
