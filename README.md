@@ -98,6 +98,8 @@ These must always hold:
 
 ## Screens
 
+- **No button is cut off, and no screen scrolls sideways,** by touch or by mouse. That holds from 280
+  pixels wide with the usual font, and from 360 with a font of up to 24 pixels.
 - **The summary** shows both players' points whole at every width, with no sideways scrolling. From
   390 pixels up, with the usual font, its pictures are at least 200 wide.
 - **On a screen that's wider than it is tall,** from 540 by 256 pixels up, the wipers, the signal,

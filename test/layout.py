@@ -27,6 +27,7 @@ MEASURES = """
     return all(selector).filter(e => {
       const contents = new Range()
       contents.selectNodeContents(e)
+      if (e.firstElementChild?.matches(".sr-only")) contents.setStartAfter(e.firstElementChild)
       let [left, right] = [0, rightEdge]
       for (let outer = e; outer != document.body; outer = outer.parentElement) {
         if (getComputedStyle(outer).overflowX == "visible") continue

@@ -30,4 +30,5 @@ with Browser() as browser, Survey() as survey:
         tab.visit(link)
         tab.press("See who won")
         survey.look(tab, name, screens(widths(390, 16), [600]), *FIGURES, *PICTURES)
-        survey.look(tab, name, screens(widths(390, 24), [600], font=24), *FIGURES)
+        survey.look(tab, name, screens(range(280, 390, 8), [600]), *FIGURES)
+        survey.look(tab, name, screens(widths(360, 24), [600], font=24), *FIGURES)

@@ -19,12 +19,12 @@
 }
 
 /* On a phone that's upright, the timeline takes the room that's left, and the picture gives way if
-   there's too little. The header is 3rem high. */
+   there's too little. */
 @media (max-width: 32rem) {
+  .page:has(:global(.scene)) { display: grid; grid-template: auto minmax(0, 1fr) / 100%; height: 100dvh }
   .car:has(:global(.scene)) {
     display: grid;
     grid-template: minmax(37vw, 69vw) 1fr max-content / 100%;
-    height: calc(100dvh - 3rem);
     overflow: visible;
   }
 }
@@ -32,10 +32,10 @@
 /* On a phone that's held sideways, the timeline goes beside the picture. The least width is in
    pixels, since a larger font leaves even less room to stack them. */
 @media (max-height: 32rem) and (min-width: 480px) and (orientation: landscape) {
+  .page:has(:global(.scene)) { height: auto }
   .car:has(:global(.scene)) {
     display: grid;
     grid-template: auto auto / minmax(0, 1fr) minmax(0, 2fr);
     align-items: center;
-    height: auto;
   }
 }

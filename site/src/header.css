@@ -42,3 +42,19 @@ h1 i { color: var(--dim); font-weight: 400 }
   .progress ol { gap: 2px }
   .progress li { width: 1.55rem; height: 1.55rem; font-size: 0.65rem }
 }
+
+@media (max-width: 22rem) {
+  header { gap: 0; padding-inline: 0.5rem 0 }
+  h1 { line-height: 1.1 }
+  .progress { gap: 0.25rem; min-width: 0 }
+  .progress ol, .progress li { min-width: 0 }
+}
+
+/* The lights no longer fit beside the buttons, so they have a row of their own. */
+@media (width < 20rem) {
+  header:has(.progress) { flex-wrap: wrap; padding-bottom: 0.25rem }
+  .progress { display: contents }
+  .progress ol { order: 1; justify-content: space-between; width: 100%; padding-right: 0.5rem }
+  .total { flex: 1 }
+  .total span { display: inline }
+}

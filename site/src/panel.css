@@ -28,12 +28,21 @@
   .panel { flex-direction: column; align-items: stretch; gap: 0.5rem; padding: 0.75rem 1rem }
   .message { align-items: start; gap: 0.5rem; min-height: clamp(6.5rem, 15.5dvh, 9rem) }
   .message h2 { font-size: 1.15rem }
-  .buttons { justify-content: end; gap: 0.35rem }
-  .buttons .ghost { margin-right: auto; padding-inline: 0.25rem }
+  .buttons { flex-wrap: wrap; justify-content: end; gap: 0.35rem }
   .buttons .primary { min-width: min(7.5rem, 30vw) }
+
+  /* This button's words wrap before the row of buttons does. */
+  .buttons .ghost {
+    flex: 1 1 min-content;
+    max-width: max-content;
+    margin-right: auto;
+    padding-inline: 0.25rem;
+    line-height: 1.1;
+    white-space: normal;
+  }
 }
 
-@media (max-width: 22rem) { .buttons .ghost :global(svg) { display: none } }
+@media (max-width: 23rem) { .buttons .ghost :global(svg) { display: none } }
 
 @media (max-height: 32rem) {
   .panel { grid-column: 1 / -1; padding-inline: 1rem }
@@ -47,3 +56,5 @@
   .panel { gap: 0.25rem; padding-block: 0.4rem }
   .message { min-height: 5.4rem }
 }
+
+@media (width < 20rem) { .panel { padding-inline: 0.75rem } }

@@ -2,6 +2,7 @@
 
 .legend {
   display: flex;
+  flex-wrap: wrap;
   gap: 0 1.25rem;
   margin: 0;
   padding: 0;
@@ -133,6 +134,7 @@
   .legend { gap: 0 0.6rem; font-size: min(0.75rem, 3vw) }
   .track { flex: auto; height: 5.5rem; margin-top: 1.6rem }
   .bead { stroke-width: 8 }
+  .axis { font-size: min(0.75rem, 4vw) }
 
   /* A tick is thinner than a strike here, so without lanes close strikes would hide each other. */
   .strikes { stroke-width: 2; transform: translateY(calc(-1 * var(--lift))) scaleY(var(--squeeze)) }
@@ -144,5 +146,6 @@
 /* Beside the picture, the timeline has two thirds of the width, and must fit under the header. */
 @media (max-height: 32rem) and (min-width: 480px) and (orientation: landscape) {
   .legend { font-size: min(0.75rem, 2vw) }
+  .axis { font-size: min(0.75rem, 2.5vw) }
   .track { height: min(5.5rem, 100dvh - 8.25rem) }
 }
