@@ -73,13 +73,14 @@ pub live dare = @offered_challenge.map(offered => words.dare(offered))
 // Another tab may save something while the title screen is up, and so may the recovery from a
 // crash.
 live other_tries = storage.watch(logbook.prefix, on.outside_change: update_title())
-live other_challenges = storage.watch(logbook.challenge_prefix, on.outside_change: hear_challenges())
+live other_challenges = storage.watch(logbook.challenge_prefix, on.outside_change: catch_up())
 
 task remember_challenge {
   if linked_challenge() is some(linked) { logbook.save_challenge(linked) }
 }
 
-fn hear_challenges() {
+// The recovery may have written over a challenge that was saved as a page opened.
+fn catch_up() {
   logbook.restore_challenges()
   update_title()
 }

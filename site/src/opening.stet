@@ -24,7 +24,9 @@ pub fn latest(first: Challenge?, second: Challenge?) -> Challenge? {
 // it. That's so whichever of the two copies it's in.
 pub proof fn link_outlasts(linked: Challenge, now: Moment, saved: Challenge?, older: Challenge) {
   spec is_before_end_of_time = older.opened_at < older.opened_at + 1ms
+
   require older.opened_at < now or (saved == older and is_before_end_of_time)
+
   spec newer = opened(linked, now, saved)
   claim latest(newer, older) == newer and latest(older, newer) == newer
 }
