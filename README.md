@@ -13,10 +13,11 @@ each route, your name and whether the sound is on.
 
 It's written in Stet, whose web pages are experimental. It has only been tried in Chromium.
 
-    stet run --watch    # serves it at http://127.0.0.1:8080
-    stet test           # runs the tests, many of which need Chromium
-    stet prove          # proves the claims
-    stet release        # writes the site to site/dist
+    stet run --watch     # serves it at http://127.0.0.1:8080
+    stet test            # runs the tests, many of which need Chromium
+    stet test --scripts  # also runs the scripts in test/, which need Python 3.9 or later
+    stet prove           # proves the claims
+    stet release         # writes the site to site/dist
 
 ## First tries, replays and links
 
@@ -93,21 +94,24 @@ These must always hold:
   whether a link that's opened in that moment came after a hidden one, so **the device's clock
   decides.** If that has been set back since an earlier link to the route was opened, the earlier
   one may win. Reloading the link that you want mends it.
-- A link can't be remembered if the storage is full, or if the browser is killed in the instant
-  before it has reached the disk.
+- A link may not be remembered if the storage is full, or if the browser is killed in the instant
+  before the save reaches the disk.
 
 ## Screens
 
-- **No button is cut off, and no screen scrolls sideways,** by touch or by mouse. That holds from 280
-  pixels wide with the usual font, and from 360 with a font of up to 24 pixels.
+- **No button is cut off, and no screen scrolls sideways,** by touch or by mouse. That holds from
+  280 pixels wide with the usual font, and from 360 with a font of up to 24 pixels.
 - **The summary** shows both players' points whole at every width, with no sideways scrolling. From
   390 pixels up, with the usual font, its pictures are at least 200 wide.
 - **On a screen that's wider than it is tall,** from 540 by 256 pixels up, the wipers, the signal,
   the dog and the timeline are in view together as each preview begins. The page scrolls to its top
   then, on any screen. On a short one, you may have to scroll down to a button.
-- **In a contrast theme,** dark or light, the timeline, the summary's pictures and their key keep the
-  game's colors on a dark ground. So each pole and line shows, and matches its entry in the legend or
-  the key.
+- **In a contrast theme,** dark or light, the timeline, the summary's pictures and their key keep
+  the game's colors on a dark ground. So each pole and line shows, and matches its entry in the
+  legend or the key.
+
+This must always hold: on each of those screens and themes, the player can see what they need to
+play and to read a race.
 
 ## The rules
 
@@ -164,9 +168,9 @@ as given. Reading and writing them, in a link or in the browser's storage, is on
 - **A challenge doesn't change the game.** No deal, mark or score depends on it, and a new route has
   none. It isn't swapped during a drive, though carrying on after a reload takes whichever challenge
   the route has by then.
-- **Of two saved challenges, the one that was opened later is chosen.** A link counts as later than
-  the challenge that it found saved, whatever the clock says, and than any whose time the clock has
-  passed. Stamping it with its time changes nothing else in it.
+- **Of two saved challenges, the one with the later time is chosen.** A link is given a later time
+  than the challenge that it found saved, even if the clock is behind that, and than any whose time
+  the clock has passed. Giving it a time changes nothing else in it.
 - **A replay's own points and marks are never sent.** It sends those of the route's first marks, or
   none if one is missing. Any other trip sends its own. The points are always seven even numbers.
 - **"See who won" counts nothing.** It goes to the summary of the first marks, only if that try is
@@ -226,6 +230,8 @@ These are only tested:
 - On a phone, each rhythm's strikes have a lane of their own, and a race's screens fit with the
   longest name. No flag's label covers another. The axis labels are centered, and the total is
   graded by its average.
+- All that "Screens" says, on the built page at several hundred sizes, and by its pixels in the
+  contrast themes. The phones and the themes are Chromium's emulation, and not real ones.
 - Saved marks that are damaged, or that another tab has changed.
 - A saved best that's damaged, out of range, lost or changed by another tab, and storage that's
   full.
@@ -244,7 +250,9 @@ The tests check which sounds are asked for and in what order. Nobody has listene
 
 ## The code
 
-It's all in site/src.
+It's all in site/src. The scripts in test/ drive the built page in Chromium, for what Stet's test
+tabs can't do: change the font's size, force colors and kill the browser. To run just one, try
+`stet build && SITE=site/tmp/site test/crash.py`.
 
 | Files | What they hold |
 |-|-|
