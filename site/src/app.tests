@@ -1,11 +1,12 @@
 import test_tabs { css, open_tab, wait }
-import ./driver { lock_in_at, number_of, play_light, start_driving, text_of, wait_for_fog }
+import ./driver {
+  lock_in_at, number_of, open_game, play_light, start_driving, text_of, wait_for_fog,
+}
 
 with test_tabs
 
 test "the title screen shows a meeting, and the trip doesn't begin until it's asked to" {
-  tab = open_tab("/?route=7")
-  tab.set_frame_rate(10)
+  tab = open_game()
   expect tab.count(css(".ribbon")) == 2 and text_of(tab, ".flag") == ""
   wait(6s)
   expect text_of(tab, ".flag") == "Together 16.50 s"
@@ -111,9 +112,7 @@ test "there's no warning for a link that works, or for none" {
 
 test "a padded number deals its route, and a damaged one doesn't" {
   (number, is_route_7) = each(("007", true), ("7.", false))
-  tab = open_tab("/?route={number}")
-  tab.set_frame_rate(10)
-  tab.click("Start driving")
+  tab = start_driving(link: "/?route={number}")
   play_light(tab, 290)
   expect (text_of(tab, ".flag.meeting") == "Together 14.50 s") == is_route_7
 }

@@ -1,7 +1,7 @@
 // A route's challenge is the one whose link was opened last, crash or no crash.
 import random
 import test_tabs { BrowserTab, TabStorageArea, open_tab, wait }
-import ./driver { text_of }
+import ./driver { link_from, text_of }
 
 with test_tabs
 
@@ -39,10 +39,6 @@ fn crash(on_disk: Snapshot) -> Snapshot {
 // has been saved there since.
 fn recover(tab: BrowserTab, lost: Snapshot) { put_back(tab, :unsent, lost.unsent, true) }
 
-fn open_link(route: Int, friend: Str) -> BrowserTab {
-  open_tab("/?route={route}&from={friend}&beat=0-0-0-0-0-0-0")
-}
-
 fn expect_challenge(route: Int, friend: Str) {
   tab = open_tab("/?route={route}")
   expect text_of(tab, ".race") == "{friend} scored 0 on route {route}."
@@ -61,7 +57,7 @@ test "however links are opened between crashes, each route has the one that was 
     for link in 0..rng.below(3) {
       (route, friend) = (7 + rng.below(2), "F{turn}-{link}")
       latest[route] = friend
-      tab = open_link(route, friend)
+      tab = open_tab(link_from(friend, route, 0))
       if rng.below(2) == 0 { tab.close() } else { tabs.push(tab) }
     }
 
@@ -88,7 +84,7 @@ test "a link outlasts a saved challenge that has no time, or is from a clock tha
   on_disk = snapshot()
 
   // First the recovery brings Ann's back, and then a crash does.
-  tab = open_link(7, "Cy")
+  tab = open_tab(link_from("Cy", 7, 0))
   recover(tab, on_disk)
   tab.close()
   expect_challenge(7, "Cy")
@@ -98,7 +94,7 @@ test "a link outlasts a saved challenge that has no time, or is from a clock tha
 }
 
 test "a copy that's damaged gives way to the other" {
-  open_link(7, "Cy").close()
+  open_tab(link_from("Cy", 7, 0)).close()
   tab = open_tab("/")
   tab.store(each(TabStorageArea.local, :unsent), "challenge/7", `{"route":7,"na`, is_heard: false)
   expect_challenge(7, "Cy")

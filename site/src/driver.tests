@@ -1,10 +1,27 @@
 // Steps that the page tests share. They drive route 7, whose first light has wipers that strike
 // every 39 ticks from tick 17, and a signal every 36 from tick 2. Those meet at tick 290.
-import test_tabs { BrowserTab, css, open_tab, wait }
+import test_tabs { BrowserTab, css, open_blank_tab, wait }
 
-pub fn start_driving(route: Int = 7) -> BrowserTab {
-  tab = open_tab("/?route={route}")
+pub const route_7 = "/?route=7"
+
+pub data Screen { width: Int, height: Int, has_touch: Bool = true }
+
+// A test has to run every frame, so the tab gets few of them. Tabs share their storage if they're
+// in the same browser.
+pub fn open_game(link: Str = route_7, browser: Str = "tab", screen: Screen? = none) -> BrowserTab {
+  tab = open_blank_tab(browser: browser)
+  if screen is some(device) {
+    if device.has_touch { tab.add_touch_screen() }
+    tab.resize(device.width, device.height)
+  }
+
+  tab.visit(link)
   tab.set_frame_rate(10)
+  tab
+}
+
+pub fn start_driving(link: Str = route_7, browser: Str = "tab") -> BrowserTab {
+  tab = open_game(link, browser: browser)
   tab.click("Start driving")
   tab
 }
@@ -42,13 +59,25 @@ pub const meetings = [290, 417, 453, 453, 345, 397, 431]
 // These get 84, 86, 62, 62, 94, 96 and 76 points there, which make 560.
 pub const fair_marks = [300, 400, 400, 400, 340, 400, 400]
 
-pub fn drive_home(tab: BrowserTab, marks: [Int]) {
-  tab.set_frame_rate(5)
-  for i, mark in marks {
-    play_light(tab, mark)
-    tab.click(if i < 6 { "Drive on" } else { "Head home" })
-  }
+// Leaves a result by the button that it should have.
+pub fn leave_light(tab: BrowserTab) {
+  tab.click(if tab.count(css("li[data-grade]")) < 7 { "Drive on" } else { "Head home" })
 }
+
+// Plays and leaves a light for each mark, and returns what each result said of a race.
+pub fn race_home(tab: BrowserTab, marks: [Int]) -> List<Text> {
+  tab.set_frame_rate(5)
+  var said = List<Text>()
+  for mark in marks {
+    play_light(tab, mark)
+    said.push(text_of(tab, ".race"))
+    leave_light(tab)
+  }
+
+  said
+}
+
+pub fn drive_home(tab: BrowserTab, marks: [Int]) { _ = race_home(tab, marks) }
 
 // The seals of `fair_marks` on route 7.
 pub const fair_seals = "01dd-f304-e5ec-75dc-c5d9-b2c8-f350"
@@ -61,17 +90,9 @@ pub const anns_link = "{anns_old_link}&marks={fair_seals}"
 pub const bos_link =
   "/?route=7&from=Bo&beat=100-70-36-100-100-100-100&marks=d38f-9668-2cb4-3813-dd00-d817-1c75"
 
-// Drives to the summary as `drive_home` does, and returns what each result said of a race.
-pub fn race_home(tab: BrowserTab, marks: [Int]) -> List<Text> {
-  tab.set_frame_rate(5)
-  var said = List<Text>()
-  for mark in marks {
-    play_light(tab, mark)
-    said.push(text_of(tab, ".race"))
-    tab.click(if tab.is_visible("Head home") { "Head home" } else { "Drive on" })
-  }
-
-  said
+// A link with no marks, from a friend who got the same points at every light.
+pub fn link_from(friend: Str, route: Int, points: Int) -> Text {
+  "/?route={route}&from={friend}&beat={List.filled(7, "{points}").join("-")}"
 }
 
 // Saves a first try at route 7, as another tab would.

@@ -1,18 +1,11 @@
 // Where a race shows the friend's marks.
 import test_tabs { BrowserTab, css, open_tab }
 import ./driver {
-  anns_link, anns_old_link, attribute_of, drive_home, fair_marks, lock_in_at, meetings, play_light,
-  race_home, shared_link, skip_to_summary, store_first_try, text_of, wait_for_fog,
+  anns_link, anns_old_link, attribute_of, drive_home, fair_marks, leave_light, lock_in_at, meetings,
+  play_light, shared_link, skip_to_summary, start_driving, store_first_try, text_of, wait_for_fog,
 }
 
 with test_tabs
-
-fn start_at(link: Str, browser: Str) -> BrowserTab {
-  tab = open_tab(link, browser: browser)
-  tab.set_frame_rate(5)
-  tab.click("Start driving")
-  tab
-}
 
 fn flags(tab: BrowserTab) -> Text { text_of(tab, ".flag") }
 
@@ -35,7 +28,7 @@ test "a friend's flag comes with each result and no sooner, and is there after c
   ann = open_tab("/?route=7")
   skip_to_summary(ann, fair_marks)
   ann.type("Your name", "Ann")
-  bo = start_at(shared_link(ann), "Bo's")
+  bo = start_driving(link: shared_link(ann), browser: "Bo's")
   wait_for_fog()
   expect flags(bo) == ""
   lock_in_at(bo, 280)
@@ -60,7 +53,7 @@ test "a mark that scored 0 has its flag, and so has one at the end of the timeli
   set_time_limit(2m)
   sender = open_tab("/?route=7")
   skip_to_summary(sender, [161, 480] + meetings[2..])
-  tab = start_at(shared_link(sender), "other")
+  tab = start_driving(link: shared_link(sender), browser: "other")
   for (flag, points) in [("Your friend 8.05 s", 0), ("Your friend 24.00 s", 50)] {
     play_light(tab, 300)
     expect text_of(tab, ".flag.friend") == flag
@@ -109,7 +102,7 @@ test "a summary has the friend's first marks, and a replay shows none and sends 
   expect lines(ann) == "- - - - - - -" and key_of(ann) == "Together | Your mark"
   ann.type("Your name", "Ann")
 
-  bo = start_at(shared_link(ann), "Bo's")
+  bo = start_driving(link: shared_link(ann), browser: "Bo's")
   drive_home(bo, [280, 400, 360, 480, 320, 420, 440])
   expect text_of(bo, ".race") == "Ann wins, 560 to 530."
   expect lines(bo) == "300 400 400 400 340 400 400" and key_of(bo) == "Together | Your mark | Ann"
@@ -132,14 +125,14 @@ test "a summary has the friend's first marks, and a replay shows none and sends 
   ann.reload()
   ann.set_frame_rate(5)
   ann.click("Start driving")
-  for light in 0..7 {
+  for _ in 0..7 {
     play_light(ann, 200)
     expect ann.count(css(".flag")) == 2
-    ann.click(if light < 6 { "Drive on" } else { "Head home" })
+    leave_light(ann)
   }
 
   expect lines(ann) == "- - - - - - -" and key_of(ann) == "Together | Your mark"
-  cy = start_at(shared_link(ann), "Cy's")
+  cy = start_driving(link: shared_link(ann), browser: "Cy's")
   play_light(cy, 280)
   expect text_of(cy, ".flag.friend") == "Ann 15.00 s"
 }
@@ -158,7 +151,7 @@ test "an older link that replaces a challenge keeps none of its marks, even with
   expect text_of(tab, ".race") == "Cy got 84. You're level."
   expect flags(tab) == "You 14.00 s | Together 14.50 s"
   tab.click("Drive on")
-  _ = race_home(tab, meetings[1..])
+  drive_home(tab, meetings[1..])
   expect text_of(tab, ".theirs") == "84 | 86 | 62 | 62 | 94 | 96 | 76"
   expect lines(tab) == "- - - - - - -" and key_of(tab) == "Together | Your mark"
 }

@@ -1,6 +1,6 @@
 import test_tabs { open_blank_tab, wait }
 import ./driver {
-  drive_home, lock_in_at, meetings, play_light, start_driving, text_of, wait_for_fog,
+  drive_home, leave_light, lock_in_at, meetings, play_light, start_driving, text_of, wait_for_fog,
 }
 
 with test_tabs
@@ -35,7 +35,7 @@ test "a best that was saved while this tab was frozen is kept, and is the one th
 
 test "of two tabs that reach the last light together, the second home can't lower the best" {
   set_time_limit(4m)
-  (first, second) = (start_driving(route: 1), start_driving())
+  (first, second) = (start_driving(link: "/?route=1"), start_driving())
   for tab in [first, second] { tab.set_frame_rate(5) }
   for i in 0..7 {
     wait_for_fog()
@@ -88,7 +88,7 @@ test "a trip whose last wait is sat through is counted as the light turns green,
 
 test "a best outlasts whatever then happens to the local storage" {
   set_time_limit(6m)
-  tab = start_driving(route: 1)
+  tab = start_driving(link: "/?route=1")
   drive_home(tab, route_1_meetings)
   wait(1s)
 
@@ -108,13 +108,13 @@ test "the help, the sound switch and a hidden tab cost neither the trip nor the 
   tab = start_driving()
   tab.set_frame_rate(5)
   tab.store(:local, "best-total", "650")
-  for i, mark in poor_marks {
+  for mark in poor_marks {
     play_light(tab, mark)
     for key in ["m", "?", "escape"] { tab.press(key) }
     tab.hide()
     wait(1m)
     tab.show()
-    tab.click(if i < 6 { "Drive on" } else { "Head home" })
+    leave_light(tab)
   }
 
   expect text_of(tab, ".final") == "100 of 700"

@@ -1,7 +1,7 @@
 // "See who won", for a player who has already finished a first try.
 import test_tabs { BrowserTab, open_tab }
 import ./driver {
-  anns_link, bos_link, fair_marks, meetings, race_home, shared_link, skip_to_summary,
+  anns_link, bos_link, fair_marks, meetings, race_home, shared_link, skip_to_summary, start_driving,
   store_first_try, text_of,
 }
 
@@ -14,8 +14,7 @@ fn all_saved(tab: BrowserTab) -> List<(Text, Text?)> {
 
 test "a friend's answer is raced against the first try, before and after a replay" {
   set_time_limit(3m)
-  tab = open_tab("/?route=7")
-  tab.click("Start driving")
+  tab = start_driving()
   expect race_home(tab, fair_marks).all(said => said == "")
   tab.type("Your name", " Ann ")
 

@@ -1,5 +1,7 @@
-import test_tabs { BrowserTab, css, open_tab, role, wait }
-import ./driver { drive_home, lock_in_at, meetings, start_driving, text_of, wait_for_fog }
+import test_tabs { BrowserTab, css, role, wait }
+import ./driver {
+  drive_home, lock_in_at, meetings, open_game, start_driving, text_of, wait_for_fog,
+}
 
 with test_tabs
 
@@ -145,8 +147,7 @@ test "on the summary, only the keys for the sound and the help do anything" {
 }
 
 test "keys that are pressed on the title screen don't get the trip under way" {
-  tab = open_tab("/?route=7")
-  tab.set_frame_rate(10)
+  tab = open_game()
   wait_for_fog()
   press_playing_keys(tab)
   tab.press("enter")

@@ -1,7 +1,7 @@
 // Nothing that's drawn, said or sounded before a mark is locked in may give the meeting away.
-import test_tabs { BrowserTab, css, open_tab, wait }
+import test_tabs { BrowserTab, css, wait }
 import ./cue { Cue }
-import ./driver { attribute_of, lock_in_at, number_of, text_of }
+import ./driver { attribute_of, lock_in_at, number_of, start_driving, text_of }
 import ./rhythm { Rhythm }
 import ./route { Light, Route, deal, last_route }
 import ./sound { Speaker }
@@ -33,9 +33,8 @@ fn strikes_in_preview(rhythm: Rhythm) -> Int { (160 - rhythm.offset) / rhythm.pe
 
 // Plays every light with an exact mark, and returns the clues from before each was locked in.
 fn clues_on(route: Route) -> List<Text> {
-  tab = open_tab("/?route={route}")
+  tab = start_driving(link: "/?route={route}")
   tab.set_frame_rate(5)
-  tab.click("Start driving")
   var found = List<Text>()
   for light in Light.all {
     round = deal(route, light)

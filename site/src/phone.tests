@@ -1,9 +1,9 @@
 // The screens of a race fit a phone either way up, or a tablet, with the longest name.
-import test_tabs { BrowserTab, css, open_blank_tab, open_tab }
+import test_tabs { BrowserTab, css }
 import ./challenge { Challenge }
 import ./driver {
-  anns_link, fair_marks, meetings, play_light, skip_to_summary, store_first_try, text_of,
-  wait_for_fog,
+  Screen, anns_link, fair_marks, link_from, meetings, open_game, play_light, skip_to_summary,
+  store_first_try, text_of, wait_for_fog,
 }
 import ./round { HiddenTick }
 import ./trip { Trip }
@@ -12,25 +12,8 @@ with test_tabs
 
 const sizes = [(320, 640), (360, 640), (390, 844), (667, 375), (700, 900), (844, 390)]
 
-fn open_challenge(route: Int, letter: Str) -> BrowserTab {
-  tab = open_tab("/?route={route}&from={letter.repeat(20)}&beat=100-100-100-100-100-100-100")
-  tab.set_frame_rate(5)
-  tab
-}
-
-fn open_marked_challenge(letter: Str, marks: [HiddenTick]) -> BrowserTab {
-  tab = open_tab("/?{Challenge.to_beat(Trip.resumed(7, marks), letter.repeat(20)).query()}")
-  tab.set_frame_rate(5)
-  tab
-}
-
-fn open_on(link: Str, width: Int, height: Int, has_touch: Bool = true) -> BrowserTab {
-  tab = open_blank_tab()
-  if has_touch { tab.add_touch_screen() }
-  tab.resize(width, height)
-  tab.visit(link)
-  tab.set_frame_rate(5)
-  tab
+fn link_with_marks(friend: Str, marks: [HiddenTick]) -> Text {
+  "/?{Challenge.to_beat(Trip.resumed(7, marks), friend).query()}"
 }
 
 fn expect_to_fit(tab: BrowserTab) {
@@ -49,7 +32,7 @@ fn expect_to_fit(tab: BrowserTab) {
 
 test "each title screen with a challenge fits, even under a warning" {
   set_time_limit(3m)
-  tab = open_challenge(99999, each("W", "🐕"))
+  tab = open_game(link: link_from(each("W", "🐕").repeat(20), 99999, 100))
   tab.visit("/?route=99999&beat=")
   expect_to_fit(tab)
 
@@ -68,7 +51,7 @@ test "each title screen with a challenge fits, even under a warning" {
 
 test "the longest result fits, and the main button keeps its spot on a phone that's upright" {
   set_time_limit(3m)
-  tab = open_challenge(7, each("W", "🐕"))
+  tab = open_game(link: link_from(each("W", "🐕").repeat(20), 7, 100))
   tab.resize(320, 640)
   store_first_try(tab, [161, 161])
   for label in ["Carry on", "Drive on"] { tab.click(label) }
@@ -82,7 +65,7 @@ test "the longest result fits, and the main button keeps its spot on a phone tha
 test "all three labels can be read, even when their flags share a tick or stand at an end" {
   set_time_limit(3m)
   marks: List<HiddenTick> = [161, 480, 453, 453, 345, 397, 431]
-  tab = open_marked_challenge(each("W", "🐕"), marks)
+  tab = open_game(link: link_with_marks(each("W", "🐕").repeat(20), marks))
   for lights in 1..=3 {
     store_first_try(tab, marks[..lights].map(mark => Int(mark)))
     tab.reload()
@@ -105,11 +88,11 @@ test "all three labels can be read, even when their flags share a tick or stand 
 
 test "a race's summary fits across, with the whole name" {
   set_time_limit(3m)
-  letter = each("W", "🐕")
-  tab = open_marked_challenge(letter, [290, 417, 453, 453, 345, 397, 431])
+  name = each("W", "🐕").repeat(20)
+  tab = open_game(link: link_with_marks(name, [290, 417, 453, 453, 345, 397, 431]))
   store_first_try(tab, fair_marks, is_finished: true)
   tab.click("See who won")
-  tab.type("Your name", letter.repeat(20))
+  tab.type("Your name", name)
   for (width, height) in sizes {
     tab.resize(width, height)
     expect not tab.overflows_horizontally(css("html"))
@@ -128,7 +111,7 @@ test "a race's summary fits across, with the whole name" {
 test "on a tablet, a race's summary has both players' points whole, beside wide pictures" {
   set_time_limit(3m)
   name = each("Ann", "WWWWWWWWWWWWWWWWWWWW")
-  tab = open_on(anns_link.replace("Ann", name), 780, 360)
+  tab = open_game(link: anns_link.replace("Ann", name), screen: Screen { width: 780, height: 360 })
   skip_to_summary(tab, [280, 400, 360, 480, 330, 420, 440])
   expect text_of(tab, ".race") == "{name} wins, 560 to 540."
   for width in [768, 770, 780, 800, 810, 820, 822] {
@@ -158,7 +141,7 @@ test "on a small phone held sideways, each preview begins with the rhythms and t
   set_time_limit(5m)
   (width, height, has_touch) =
     each((568, 320, true), (592, 336, true), (639, 360, true), (640, 360, true), (546, 256, false))
-  tab = open_on("/?route=7", width, height, has_touch: has_touch)
+  tab = open_game(screen: Screen { width, height, has_touch })
   if has_touch { tab.tap("Start driving") } else { tab.click("Start driving") }
   expect_preview_in_view(tab, width, height)
   wait_for_fog()
@@ -184,7 +167,7 @@ fn expect_whole_buttons(tab: BrowserTab, count: Int) {
 
 test "on a narrow touch screen, each button is whole under the fog, and with a total of 700" {
   set_time_limit(3m)
-  tab = open_on(anns_link, 320, 640)
+  tab = open_game(link: anns_link, screen: Screen { width: 320, height: 640 })
   tab.tap("Start driving")
   wait_for_fog()
   expect_whole_buttons(tab, 6)

@@ -1,21 +1,14 @@
-import test_tabs { BrowserTab, css, open_blank_tab, open_tab }
+import test_tabs { css, open_blank_tab, open_tab }
 import ./driver {
   anns_link, bos_link, fair_marks, lock_in_at, meetings, play_light, race_home, shared_link,
-  skip_to_summary, store_first_try, text_of, wait_for_fog,
+  skip_to_summary, start_driving, store_first_try, text_of, wait_for_fog,
 }
 
 with test_tabs
 
-fn start_at(link: Str) -> BrowserTab {
-  tab = open_tab(link)
-  tab.set_frame_rate(5)
-  tab.click("Start driving")
-  tab
-}
-
 test "a race is told light by light, carried on without its link, and left for a new route" {
   set_time_limit(3m)
-  tab = start_at(anns_link)
+  tab = start_driving(link: anns_link)
   expect race_home(tab, [290, 380, 360])
     == ["Ann got 84. You lead by 16.", "Ann got 86. You're level.", "Ann got 62. Ann leads by 26."]
 
@@ -44,7 +37,7 @@ test "a trip keeps its challenge when another tab opens another" {
   // The trip's challenge is in its own link, or else is only the saved one.
   link = "/?route=7&beat=100-100-100-100-100-60-0"
   expect text_of(open_tab(link), ".race") == "Your friend scored 560 on route 7."
-  tab = start_at(if each(true, false) { link } else { "/?route=7" })
+  tab = start_driving(link: if each(true, false) { link } else { "/?route=7" })
   open_tab(anns_link).close()
   expect race_home(tab, fair_marks)[0] == "Your friend got 100. Your friend leads by 16."
   expect text_of(tab, ".race") == "It's a tie, at 560."
@@ -64,7 +57,7 @@ test "a lost race has the friend's total first, and each row keeps their points 
 
 test "a trip's race ends as it becomes a replay" {
   set_time_limit(2m)
-  tab = start_at(anns_link)
+  tab = start_driving(link: anns_link)
   expect race_home(tab, meetings[..1]) == ["Ann got 84. You lead by 16."]
   store_first_try(tab, [290, 400])
   expect race_home(tab, meetings[1..]).all(said => said == "")
@@ -72,7 +65,9 @@ test "a trip's race ends as it becomes a replay" {
 }
 
 test "a link with no good challenge deals its route with no race" {
-  tab = start_at("/?route=7{each("", "&from=Ann", "&from=Ann&beat=84-86-62-62-94-96-7")}")
+  tab = start_driving(
+    link: "/?route=7{each("", "&from=Ann", "&from=Ann&beat=84-86-62-62-94-96-7")}"
+  )
   play_light(tab, 300)
   expect text_of(tab, ".flag.meeting") == "Together 14.50 s" and text_of(tab, ".race") == ""
 }
@@ -96,9 +91,8 @@ test "with storage full, a link's race can still be driven" {
 
 test "two challenges look alike until the result of the first light at which they differ" {
   set_time_limit(2m)
-  tabs = [start_at(anns_link), open_tab(anns_link.replace("86-62", "48-100"), browser: "other")]
-  tabs[1].set_frame_rate(5)
-  tabs[1].click("Start driving")
+  other_link = anns_link.replace("86-62", "48-100")
+  tabs = [start_driving(link: anns_link), start_driving(link: other_link, browser: "other")]
   for light in 0..2 {
     wait_for_fog()
     expect text_of(tabs[0], ".page") == text_of(tabs[1], ".page")

@@ -1,5 +1,5 @@
-import test_tabs { open_tab, wait }
-import ./driver { lock_in_at, start_driving, wait_for_fog }
+import test_tabs { wait }
+import ./driver { lock_in_at, open_game, start_driving, wait_for_fog }
 
 data Silence {}
 
@@ -34,8 +34,7 @@ test "skipping the wait plays only the meeting, and it's quiet after the timelin
 }
 
 test "the title screen is silent" {
-  tab = open_tab("/")
-  tab.set_frame_rate(10)
+  _ = open_game(link: "/")
   wait(10s)
   expect heard().is_empty()
 }
