@@ -1,19 +1,15 @@
 // A route's challenge is the one whose link was opened last, crash or no crash.
 import random
 import test_tabs { BrowserTab, TabStorageArea, open_tab, wait }
-import ./driver { link_from, text_of }
+import ./driver { link_from, text_at }
+import ./saves { Snapshot, snapshot }
 
 with test_tabs
 
-data Snapshot { local: Map<Text, Text?>, unsent: Map<Text, Text?> }
-
-fn texts_in(tab: BrowserTab, area: TabStorageArea) -> Map<Text, Text?> {
-  Map.of(tab.stored_keys(area), key => (key, tab.stored(area, key)))
-}
-
-fn snapshot() -> Snapshot {
+// The tab is closed again, since an open one would hear of the recovery and act on it.
+fn saved_now() -> Snapshot {
   tab = open_tab("/")
-  found = Snapshot { local: texts_in(tab, :local), unsent: texts_in(tab, :unsent) }
+  found = snapshot(tab)
   tab.close()
   found
 }
@@ -26,7 +22,7 @@ fn put_back(tab: BrowserTab, area: TabStorageArea, texts: Map<Text, Text?>, is_h
 
 // Takes the storage back to what was last on disk, and returns what it had been.
 fn crash(on_disk: Snapshot) -> Snapshot {
-  lost = snapshot()
+  lost = saved_now()
   tab = open_tab("/")
   put_back(tab, :local, on_disk.local, false)
   put_back(tab, :unsent, on_disk.unsent, false)
@@ -40,15 +36,13 @@ fn crash(on_disk: Snapshot) -> Snapshot {
 fn recover(tab: BrowserTab, lost: Snapshot) { put_back(tab, :unsent, lost.unsent, true) }
 
 fn expect_challenge(route: Int, friend: Str) {
-  tab = open_tab("/?route={route}")
-  expect text_of(tab, ".race") == "{friend} scored 0 on route {route}."
-  tab.close()
+  expect text_at("/?route={route}", ".race") == "{friend} scored 0 on route {route}."
 }
 
 test "however links are opened between crashes, each route has the one that was opened last" {
   set_time_limit(10m)
   var rng = random.new(each(1, 2, 3, 4))
-  var on_disk = snapshot(), latest = Map<Int, Text>()
+  var on_disk = saved_now(), latest = Map<Int, Text>()
   for turn in 0..6 {
     lost = if rng.below(3) > 0 { some(crash(on_disk)) } else { none }
 
@@ -66,7 +60,7 @@ test "however links are opened between crashes, each route has the one that was 
     for tab in tabs { tab.close() }
 
     for route, friend in latest { expect_challenge(route, friend) }
-    if rng.below(3) == 0 { on_disk = snapshot() }
+    if rng.below(3) == 0 { on_disk = saved_now() }
   }
 }
 
@@ -81,7 +75,7 @@ fn store_anns(more_fields: Str) {
 test "a link outlasts a saved challenge that has no time, or is from a clock that was ahead" {
   store_anns(each("", `,"opened_at":"2099-01-01T00:00:00.000Z"`))
   expect_challenge(7, "Ann")
-  on_disk = snapshot()
+  on_disk = saved_now()
 
   // First the recovery brings Ann's back, and then a crash does.
   tab = open_tab(link_from("Cy", 7, 0))

@@ -1,6 +1,7 @@
 // Steps that the page tests share. They drive route 7, whose first light has wipers that strike
 // every 39 ticks from tick 17, and a signal every 36 from tick 2. Those meet at tick 290.
-import test_tabs { BrowserTab, css, open_blank_tab, wait }
+import test_tabs { BrowserTab, css, open_blank_tab, open_tab, wait }
+import ./saves { store_first_try }
 
 pub const route_7 = "/?route=7"
 
@@ -44,6 +45,14 @@ pub fn play_light(tab: BrowserTab, mark: Int) {
 }
 
 pub fn text_of(tab: BrowserTab, selector: Str) -> Text { tab.texts(css(selector)).join(" | ") }
+
+// What a new tab says at this address.
+pub fn text_at(address: Str, selector: Str) -> Text {
+  tab = open_tab(address)
+  found = text_of(tab, selector)
+  tab.close()
+  found
+}
 
 pub fn attribute_of(tab: BrowserTab, selector: Str, name: Str) -> Text {
   tab.attribute(css(selector), name) else panic("{selector} has no {name}")
@@ -93,12 +102,6 @@ pub const bos_link =
 // A link with no marks, from a friend who got the same points at every light.
 pub fn link_from(friend: Str, route: Int, points: Int) -> Text {
   "/?route={route}&from={friend}&beat={List.filled(7, "{points}").join("-")}"
-}
-
-// Saves a first try at route 7, as another tab would.
-pub fn store_first_try(tab: BrowserTab, marks: [Int], is_finished: Bool = false) {
-  listed = marks.map(mark => "{mark}").join(",")
-  tab.store(:unsent, "first-try/7", "\{\"marks\":[{listed}],\"is_finished\":{is_finished}}")
 }
 
 // Gets from route 7's title screen to the summary of these marks, without driving.

@@ -2,8 +2,9 @@
 import test_tabs { BrowserTab, css, open_tab }
 import ./driver {
   anns_link, anns_old_link, attribute_of, drive_home, fair_marks, leave_light, lock_in_at, meetings,
-  play_light, shared_link, skip_to_summary, start_driving, store_first_try, text_of, wait_for_fog,
+  play_light, shared_link, skip_to_summary, start_driving, text_of, wait_for_fog,
 }
+import ./saves { store_first_try }
 
 with test_tabs
 

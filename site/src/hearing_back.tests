@@ -1,16 +1,12 @@
 // "See who won", for a player who has already finished a first try.
-import test_tabs { BrowserTab, open_tab }
+import test_tabs { open_tab }
 import ./driver {
   anns_link, bos_link, fair_marks, meetings, race_home, shared_link, skip_to_summary, start_driving,
-  store_first_try, text_of,
+  text_of,
 }
+import ./saves { snapshot, store_first_try }
 
 with test_tabs
-
-fn all_saved(tab: BrowserTab) -> List<(Text, Text?)> {
-  tab.stored_keys(:local).map(key => (key, tab.stored(:local, key)))
-    + tab.stored_keys(:unsent).map(key => (key, tab.stored(:unsent, key)))
-}
 
 test "a friend's answer is raced against the first try, before and after a replay" {
   set_time_limit(3m)
@@ -53,9 +49,9 @@ test "seeing who won saves nothing, and gives the best as it is, if there is one
   tab = open_tab(bos_link)
   store_first_try(tab, fair_marks, is_finished: true)
   tab.store(:local, "best-total", best, is_heard: false)
-  before = all_saved(tab)
+  before = snapshot(tab)
   tab.click("See who won")
-  expect text_of(tab, ".standing p:last-child") == standing and all_saved(tab) == before
+  expect text_of(tab, ".standing p:last-child") == standing and snapshot(tab) == before
 }
 
 test "there's a winner to see only with both a finished first try and a challenge" {

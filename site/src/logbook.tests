@@ -1,5 +1,6 @@
 import test_tabs { BrowserTab }
 import ./driver { drive_home, lock_in_at, meetings, play_light, start_driving, wait_for_fog }
+import ./saves { store_first_try }
 
 with test_tabs
 
@@ -43,12 +44,11 @@ test "a mark that couldn't be saved is saved with the next one" {
 
 test "a new mark replaces damaged ones, and leaves another route's alone" {
   tab = start_driving()
-  other = `{"marks":[200],"is_finished":false}`
-  tab.store(:unsent, "first-try/70", other)
+  store_first_try(tab, [200], route: 70)
   tab.store(:unsent, "first-try/7", `{"marks":[290,4`)
   play_light(tab, 300)
   expect saved_in(tab) == `{"marks":[300],"is_finished":false}`
-  expect tab.stored(:unsent, "first-try/70") == other
+  expect tab.stored(:unsent, "first-try/70") == `{"marks":[200],"is_finished":false}`
 }
 
 test "a saved challenge's seals that can't be read are left out, and the others are kept" {

@@ -1,20 +1,15 @@
-import test_tabs { BrowserTab, css, open_tab }
+import test_tabs { css, open_tab }
 import ./driver {
-  drive_home, fair_marks, lock_in_at, play_light, start_driving, text_of, wait_for_fog,
+  drive_home, fair_marks, lock_in_at, play_light, start_driving, text_at, text_of, wait_for_fog,
 }
+import ./saves { store_first_try }
 
 with test_tabs
 
 const ordinary = "Seven red lights between you and home"
 
-fn offered(tab: BrowserTab) -> Text { text_of(tab, ".panel .notice, .panel h2") }
-
-fn offered_at(address: Str) -> Text {
-  tab = open_tab(address)
-  found = offered(tab)
-  tab.close()
-  found
-}
+// The parts of the title screen that say what's offered.
+const offered = ".panel .notice, .panel h2"
 
 test "a trip survives a reload in the wait, and a new route erases none of it" {
   set_time_limit(3m)
@@ -23,7 +18,7 @@ test "a trip survives a reload in the wait, and a new route erases none of it" {
   wait_for_fog()
   lock_in_at(tab, 400)
   tab.reload()
-  expect offered(tab) == "Route 7, 2 of 7 lights behind you."
+  expect text_of(tab, offered) == "Route 7, 2 of 7 lights behind you."
   expect text_of(tab, ".buttons button") == "Take a new route | Carry on"
   expect text_of(tab, ".primary") == "Carry on"
 
@@ -38,16 +33,16 @@ test "a trip survives a reload in the wait, and a new route erases none of it" {
   wait_for_fog()
   tab.type("Your mark", "400")
   tab.visit("/")
-  expect offered(tab) == "Route 7, 2 of 7 lights behind you."
+  expect text_of(tab, offered) == "Route 7, 2 of 7 lights behind you."
   tab.click("Take a new route")
   expect text_of(tab, ".street text") == "Alder Street" and text_of(tab, ".total") == "Score 0"
-  expect offered_at("/") == "Route 7, 2 of 7 lights behind you."
+  expect text_at("/", offered) == "Route 7, 2 of 7 lights behind you."
   play_light(tab, 300)
   route = tab.stored(:unsent, "first-try/latest") else panic("no route is the latest")
-  expect route != "7" and offered_at("/") == "Route {route}, 1 of 7 lights behind you."
-  expect offered_at("/?route=7") == "Route 7, 2 of 7 lights behind you."
-  expect offered_at("/?route=8") == ordinary
-  expect offered_at("/?route=7.")
+  expect route != "7" and text_at("/", offered) == "Route {route}, 1 of 7 lights behind you."
+  expect text_at("/?route=7", offered) == "Route 7, 2 of 7 lights behind you."
+  expect text_at("/?route=8", offered) == ordinary
+  expect text_at("/?route=7.", offered)
     == "That link doesn't name a route. | Route {route}, 1 of 7 lights behind you."
 }
 
@@ -58,7 +53,7 @@ test "carrying on at the seventh light counts the trip, which isn't offered agai
   wait_for_fog()
   lock_in_at(tab, fair_marks[6])
   tab.reload()
-  expect offered(tab) == "Route 7, 7 of 7 lights behind you."
+  expect text_of(tab, offered) == "Route 7, 7 of 7 lights behind you."
   expect tab.stored(:local, "best-total") is none
   tab.click("Carry on")
   expect text_of(tab, ".street text") == "Orchard Hill" and text_of(tab, ".points") == "76 points"
@@ -66,25 +61,15 @@ test "carrying on at the seventh light counts the trip, which isn't offered agai
   tab.click("Head home")
   expect text_of(tab, ".final") == "560 of 700"
   expect text_of(tab, ".standing p") == "Route 7. This was your first drive home."
-  expect offered_at("/") == ordinary
-  expect offered_at("/?route=7.") == "That link doesn't name a route. | {ordinary}"
-}
-
-fn store_marks(tab: BrowserTab, route: Int, marks: Str, is_heard: Bool = true) {
-  tab.store(
-    :unsent,
-    "first-try/{route}",
-    "\{\"marks\":[{marks}],\"is_finished\":false}",
-    is_heard: is_heard,
-  )
-  tab.store(:unsent, "first-try/latest", "{route}", is_heard: is_heard)
+  expect text_at("/", offered) == ordinary
+  expect text_at("/?route=7.", offered) == "That link doesn't name a route. | {ordinary}"
 }
 
 test "a trip that's carried on to the end counts toward the best" {
   set_time_limit(2m)
   tab = open_tab("/")
   tab.set_frame_rate(5)
-  store_marks(tab, 7, "300,400,400,400,340,400")
+  store_first_try(tab, fair_marks[..6])
   for label in ["Carry on", "Drive on"] { tab.click(label) }
   play_light(tab, 400)
   expect tab.stored(:local, "best-total") == "560"
@@ -92,45 +77,44 @@ test "a trip that's carried on to the end counts toward the best" {
 
 test "a mark that isn't a first one doesn't make its route the latest" {
   tab = start_driving()
-  store_marks(tab, 7, "300")
-  store_marks(tab, 8, "300")
+  store_first_try(tab, [300])
+  store_first_try(tab, [300], route: 8)
   play_light(tab, 290)
-  expect offered_at("/") == "Route 8, 1 of 7 lights behind you."
+  expect text_at("/", offered) == "Route 8, 1 of 7 lights behind you."
 }
 
 test "the title screen follows other tabs, and carries on from marks that it never heard of" {
   tab = open_tab("/?route=7")
-  expect offered(tab) == ordinary
-  store_marks(tab, 7, "300")
-  expect offered(tab) == "Route 7, 1 of 7 lights behind you."
-  store_marks(tab, 7, "300,400", is_heard: false)
+  expect text_of(tab, offered) == ordinary
+  store_first_try(tab, [300])
+  expect text_of(tab, offered) == "Route 7, 1 of 7 lights behind you."
+  store_first_try(tab, [300, 400], is_heard: false)
   tab.click("Carry on")
   expect text_of(tab, ".total") == "Score 170"
 }
 
 test "a try that has been finished unheard isn't carried on" {
   tab = open_tab("/?route=7")
-  store_marks(tab, 7, "300")
-  finished = `{"marks":[300,400,400,400,340,400,400],"is_finished":true}`
-  tab.store(:unsent, "first-try/7", finished, is_heard: false)
+  store_first_try(tab, [300])
+  store_first_try(tab, fair_marks, is_finished: true, is_heard: false)
   tab.click("Carry on")
-  expect offered(tab) == "You've driven route 7 before, so this is a replay. | {ordinary}"
+  expect text_of(tab, offered) == "You've driven route 7 before, so this is a replay. | {ordinary}"
 }
 
 test "what's damaged is never offered, and the other routes still are" {
   tab = open_tab("/")
-  store_marks(tab, 8, "300")
-  store_marks(tab, 7, "300,9000")
-  expect offered_at("/") == ordinary and offered_at("/?route=7") == ordinary
+  store_first_try(tab, [300], route: 8)
+  store_first_try(tab, [300, 9000])
+  expect text_at("/", offered) == ordinary and text_at("/?route=7", offered) == ordinary
   tab.store(:unsent, "first-try/latest", "8x")
-  expect offered_at("/") == ordinary
-  expect offered_at("/?route=8") == "Route 8, 1 of 7 lights behind you."
+  expect text_at("/", offered) == ordinary
+  expect text_at("/?route=8", offered) == "Route 8, 1 of 7 lights behind you."
 }
 
 test "a first try that can't be counted while the storage is full is offered until it can" {
   set_time_limit(2m)
   tab = open_tab("/?route=7")
-  store_marks(tab, 7, "300,400,400,400,340,400,400")
+  store_first_try(tab, fair_marks)
   tab.set_storage_full(true)
   for label in ["Carry on", "Head home"] { tab.click(label) }
   expect text_of(tab, ".final") == "560 of 700" and tab.stored(:local, "best-total") is none
@@ -142,7 +126,7 @@ test "a first try that can't be counted while the storage is full is offered unt
 
 test "both of the offer's buttons work by keys" {
   tab = open_tab("/?route=7")
-  store_marks(tab, 7, "300")
+  store_first_try(tab, [300])
   tab.reload()
   tab.press("enter")
   expect text_of(tab, ".points") == "84 points"
@@ -161,10 +145,9 @@ test "each title screen fits a phone either way up, or a tablet, without scrolli
   set_time_limit(3m)
   tab = open_tab("/")
   tab.set_frame_rate(5)
-  finished = `{"marks":[300,400,400,400,340,400,400],"is_finished":true}`
-  tab.store(:unsent, "first-try/99998", finished)
+  store_first_try(tab, fair_marks, route: 99998, is_finished: true)
   for (route, button) in [("7.", "Start driving"), ("99998", "Start driving"), ("", "Carry on")] {
-    if button == "Carry on" { store_marks(tab, 99999, "300") }
+    if button == "Carry on" { store_first_try(tab, [300], route: 99999) }
     tab.visit("/?route={route}")
     expect tab.is_visible(css(".notice"))
     for (width, height) in [(320, 640), (360, 640), (667, 375), (700, 900), (844, 390)] {

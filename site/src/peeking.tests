@@ -4,13 +4,8 @@ import ./cue { Cue }
 import ./driver { attribute_of, lock_in_at, number_of, start_driving, text_of }
 import ./rhythm { Rhythm }
 import ./route { Light, Route, deal, last_route }
+import ./samples { Silence }
 import ./sound { Speaker }
-
-data Silence {}
-
-Silence is Speaker {
-  fn play(self, _cue: Cue) {}
-}
 
 with test_tabs, Speaker = Silence {}
 

@@ -3,9 +3,10 @@ import test_tabs { BrowserTab, css }
 import ./challenge { Challenge }
 import ./driver {
   Screen, anns_link, fair_marks, link_from, meetings, open_game, play_light, skip_to_summary,
-  store_first_try, text_of, wait_for_fog,
+  text_of, wait_for_fog,
 }
 import ./round { HiddenTick }
+import ./saves { store_first_try }
 import ./trip { Trip }
 
 with test_tabs
@@ -36,14 +37,12 @@ test "each title screen with a challenge fits, even under a warning" {
   tab.visit("/?route=99999&beat=")
   expect_to_fit(tab)
 
-  tab.store(:unsent, "first-try/99999", `{"marks":[300],"is_finished":false}`)
-  tab.store(:unsent, "first-try/latest", "99999")
+  store_first_try(tab, [300], route: 99999)
   tab.visit("/?route=0")
   expect tab.is_visible("Carry on")
   expect_to_fit(tab)
 
-  finished = `{"marks":[300,400,400,400,340,400,400],"is_finished":true}`
-  tab.store(:unsent, "first-try/99999", finished)
+  store_first_try(tab, fair_marks, route: 99999, is_finished: true)
   tab.visit("/?route=99999&beat=")
   expect tab.is_visible("See who won")
   expect_to_fit(tab)

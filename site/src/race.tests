@@ -1,8 +1,9 @@
 import test_tabs { css, open_blank_tab, open_tab }
 import ./driver {
   anns_link, bos_link, fair_marks, lock_in_at, meetings, play_light, race_home, shared_link,
-  skip_to_summary, start_driving, store_first_try, text_of, wait_for_fog,
+  skip_to_summary, start_driving, text_of, wait_for_fog,
 }
+import ./saves { store_first_try }
 
 with test_tabs
 

@@ -6,6 +6,7 @@ import ./driver {
   wait_for_fog,
 }
 import ./route { Light }
+import ./saves { store_first_try }
 import ./seal { seal, write_seal }
 
 with test_tabs
@@ -70,16 +71,17 @@ test "a trip whose last mark lost a race with another tab's is a replay" {
   drive_home(tab, meetings[..6])
   wait_for_fog()
   lock_in_at(tab, meetings[6])
-  winner = `{"marks":[290,417,453,453,345,397,400],"is_finished":false}`
-  tab.store(:unsent, "first-try/7", winner, is_heard: false)
+  store_first_try(tab, meetings[..6] + [400], is_heard: false)
   tab.click("Skip the wait")
-  expect has_no_best(tab) and tab.stored(:unsent, "first-try/7") == winner
+  expect has_no_best(tab)
+  expect tab.stored(:unsent, "first-try/7")
+    == `{"marks":[290,417,453,453,345,397,400],"is_finished":false}`
 }
 
 test "a replay's summary has the newest best, wherever that's kept" {
   set_time_limit(4m)
   tab = start_driving()
-  tab.store(:unsent, "first-try/7", `{"marks":[300],"is_finished":false}`)
+  store_first_try(tab, [300])
   drive_home(tab, meetings[..6])
   play_light(tab, meetings[6])
   (in_slot, in_key) = each((450, 300), (300, 450))

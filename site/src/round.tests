@@ -1,9 +1,5 @@
 import ./rhythm { Rhythm }
-
-// These periods come together once in 2,450 ticks, so there's no other meeting on the timeline.
-fn pair_meeting_at(tick: Size) -> Rhythms {
-  Rhythms { wipers: Rhythm.through(tick, 50), signal: Rhythm.through(tick, 49) }
-}
+import ./samples { pair_meeting_at }
 
 test "a meeting has to be after the preview and within the timeline" {
   expect Round.from(pair_meeting_at(0)) is none

@@ -1,7 +1,7 @@
-import ./samples { pair_meeting_at }
+import ./samples { round_meeting_at }
 
 fn guess(meeting: Size, mark: HiddenTick) -> Guess {
-  Guess { round: pair_meeting_at(meeting), mark }
+  Guess { round: round_meeting_at(meeting), mark }
 }
 
 test "the same miss costs less when the wait is longer" {

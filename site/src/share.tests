@@ -1,8 +1,9 @@
 import test_tabs { BrowserTab, css, open_tab, role }
 import ./driver {
   anns_link, drive_home, fair_marks, fair_seals, meetings, shared_link, skip_to_summary,
-  start_driving, store_first_try, text_of,
+  start_driving, text_of,
 }
+import ./saves { store_first_try }
 
 with test_tabs
 

@@ -1,11 +1,6 @@
 import test_tabs { wait }
 import ./driver { lock_in_at, open_game, start_driving, wait_for_fog }
-
-data Silence {}
-
-Silence is Speaker {
-  fn play(self, _cue: Cue) {}
-}
+import ./samples { Silence }
 
 with test_tabs, Speaker = Silence {}
 

@@ -1,14 +1,14 @@
-import ./samples { pair_meeting_at }
+import ./samples { round_meeting_at }
 
 // The meeting is at 15 seconds, which is 7 after the fog.
 fn fogged_stop() -> Stop {
-  var stop = Stop(pair_meeting_at(300))
+  var stop = Stop(round_meeting_at(300))
   stop.advance(10_500)
   stop
 }
 
 test "the fog comes when the preview ends, and stops the clock" {
-  var stop = Stop(pair_meeting_at(300))
+  var stop = Stop(round_meeting_at(300))
   stop.advance(10_499)
   expect stop.phase == :watching and stop.tick() == 159
   stop.advance(5000)
@@ -18,7 +18,7 @@ test "the fog comes when the preview ends, and stops the clock" {
 }
 
 test "there's no marking before the fog, and no locking in without a mark" {
-  var stop = Stop(pair_meeting_at(300))
+  var stop = Stop(round_meeting_at(300))
   stop.place_mark(300)
   stop.advance(10_500)
   stop.lock_in()

@@ -1,8 +1,8 @@
 import test_tabs { BrowserTab, css, open_blank_tab, open_tab, wait }
 import ./driver {
-  attribute_of, lock_in_at, number_of, play_light, start_driving, store_first_try, text_of,
-  wait_for_fog,
+  attribute_of, lock_in_at, number_of, play_light, start_driving, text_of, wait_for_fog,
 }
+import ./saves { store_first_try }
 
 with test_tabs
 

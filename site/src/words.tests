@@ -1,13 +1,13 @@
 import ./rhythm { Period, Rhythms }
 import ./route { Light, Route, deal }
-import ./samples { pair_meeting_at }
+import ./samples { round_meeting_at }
 
 expect seconds(0) == "0.00 s"
 expect seconds(21) == "1.05 s"
 expect seconds(480) == "24.00 s"
 
 test "a verdict says which way the mark missed, and by what share of the wait" {
-  round = pair_meeting_at(360)
+  round = round_meeting_at(360)
   expect verdict(Guess { round, mark: 330 })
     == "You were 1.50 s early, which is 15% of the 10.00 s wait."
   expect verdict(Guess { round, mark: 361 })
