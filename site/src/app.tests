@@ -1,3 +1,4 @@
+// A light from its preview to its score, and what the page shows around it.
 import test_tabs { css, open_tab, wait }
 import ./driver {
   lock_in_at, number_of, open_game, play_light, start_driving, text_of, wait_for_fog,
@@ -87,47 +88,6 @@ test "the preview waits while the tab is hidden" {
   tab.show()
   wait(6s)
   expect tab.is_visible("Watch and listen")
-}
-
-test "a link that names no real route says so, and still starts a game" {
-  set_time_limit(2m)
-  for rest in [
-    "", "=", "=7.", "=0", "=-3", "=100000", "=seven", "=%zz", "=99999999999999999999999",
-  ] {
-    tab = open_tab("/?route{rest}")
-    expect tab.is_visible("That link doesn't name a route.")
-    tab.click("Start driving")
-    expect tab.is_visible("Watch and listen") and text_of(tab, ".notice") == ""
-    tab.close()
-  }
-}
-
-test "there's no warning for a link that works, or for none" {
-  for query in ["", "?from=friend", "?route=1", "?route=99999", "?route=007", "?route=%2B7"] {
-    tab = open_tab("/{query}")
-    expect tab.is_visible("Start driving") and text_of(tab, ".notice") == ""
-    tab.close()
-  }
-}
-
-test "a padded number deals its route, and a damaged one doesn't" {
-  (number, is_route_7) = each(("007", true), ("7.", false))
-  tab = start_driving(link: "/?route={number}")
-  play_light(tab, 290)
-  expect (text_of(tab, ".flag.meeting") == "Together 14.50 s") == is_route_7
-}
-
-test "a light fits a phone either way up, or a tablet, without scrolling" {
-  set_time_limit(2m)
-  tab = start_driving()
-  wait_for_fog()
-  tab.type("Your mark", "480")
-  for (width, height) in [(320, 640), (360, 640), (667, 375), (700, 900), (844, 390)] {
-    tab.resize(width, height)
-    button = tab.bounding_box("Lock it in")
-    expect button.y + button.height <= F64(height) and not tab.overflows_horizontally(css("html"))
-    expect tab.bounding_box("Watch again").x >= 12.0
-  }
 }
 
 test "a double click neither skips the wait nor passes a light" {

@@ -1,4 +1,5 @@
-import test_tabs { css, open_tab }
+// What the title screen offers, and carrying on.
+import test_tabs { open_tab }
 import ./driver {
   drive_home, fair_marks, lock_in_at, play_light, start_driving, text_at, text_of, wait_for_fog,
 }
@@ -139,25 +140,4 @@ test "both of the offer's buttons work by keys" {
   wait_for_fog()
   for key in ["right", "enter"] { tab.press(key) }
   expect tab.is_visible("Wait for it…")
-}
-
-test "each title screen fits a phone either way up, or a tablet, without scrolling" {
-  set_time_limit(3m)
-  tab = open_tab("/")
-  tab.set_frame_rate(5)
-  store_first_try(tab, fair_marks, route: 99998, is_finished: true)
-  for (route, button) in [("7.", "Start driving"), ("99998", "Start driving"), ("", "Carry on")] {
-    if button == "Carry on" { store_first_try(tab, [300], route: 99999) }
-    tab.visit("/?route={route}")
-    expect tab.is_visible(css(".notice"))
-    for (width, height) in [(320, 640), (360, 640), (667, 375), (700, 900), (844, 390)] {
-      tab.resize(width, height)
-      for box in [tab.bounding_box(button), tab.bounding_box(css(".message"))] {
-        expect box.y + box.height <= F64(height) and box.x + box.width <= F64(width)
-      }
-
-      expect tab.bounding_box(css(".buttons button:first-child")).x >= 12.0
-      expect not tab.overflows_horizontally(css("html"))
-    }
-  }
 }

@@ -1,7 +1,5 @@
 import test_tabs { css, open_tab }
-import ./driver {
-  attribute_of, drive_home, meetings, play_light, skip_to_summary, start_driving, text_of,
-}
+import ./driver { attribute_of, drive_home, skip_to_summary, start_driving, text_of }
 
 with test_tabs
 
@@ -36,32 +34,6 @@ test "the summary has every light's wait, miss and points, and their total" {
   expect attribute_of(tab, "{row} .mark", "x1") == "480"
   expect attribute_of(tab, "{row} .meeting", "x1") == "397"
   expect attribute_of(tab, "{row} .ribbon.dog", "d").contains("M 369 0 Q 383 -80 397 0 ")
-}
-
-test "a better trip sets the best total, and a new route then starts from nothing" {
-  set_time_limit(2m)
-  tab = start_driving()
-  tab.store(:local, "best-total", "650")
-  drive_home(tab, meetings)
-  expect text_of(tab, ".final") == "700 of 700"
-  expect text_of(tab, ".standing p") == "Route 7. That beats your best of 650."
-  expect tab.stored(:local, "best-total") == "700"
-  tab.click("Take a new route")
-  expect text_of(tab, ".total") == "Score 0" and text_of(tab, ".street text") == "Alder Street"
-  expect tab.address() == "/"
-  play_light(tab, 290)
-  expect text_of(tab, ".flag.meeting").starts_with("Together ")
-  expect text_of(tab, ".flag.meeting") != "Together 14.50 s"
-}
-
-test "a worse trip leaves the best total alone, even if another tab set it on the way" {
-  set_time_limit(2m)
-  tab = start_driving()
-  tab.store(:local, "best-total", "650")
-  drive_home(tab, [161, 161, 161, 161, 161, 161, 431])
-  expect text_of(tab, ".final") == "100 of 700"
-  expect text_of(tab, ".standing p") == "Route 7. Your best is 650."
-  expect tab.stored(:local, "best-total") == "650"
 }
 
 test "the total has the color of a light with the average points" {

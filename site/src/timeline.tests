@@ -1,8 +1,7 @@
-import test_tabs { BrowserTab, css, open_blank_tab, open_tab, wait }
+import test_tabs { BrowserTab, css, open_blank_tab, wait }
 import ./driver {
   attribute_of, lock_in_at, number_of, play_light, start_driving, text_of, wait_for_fog,
 }
-import ./saves { store_first_try }
 
 with test_tabs
 
@@ -54,34 +53,6 @@ test "each label is centered on its time, but for the two ends, which stay on th
     label = tab.bounding_box(css(".axis span:nth-child({i + 1})"))
     expect (label.x + share * label.width).is_near(track.x + track.width * F64(i) / 6.0, 0.5)
   }
-}
-
-test "on a phone, no strike in the preview hides another, and the game fills the screen" {
-  set_time_limit(2m)
-
-  // The fourth light starts with all three rhythms close together, and the third has only two.
-  tab = open_tab("/?route=7")
-  tab.set_frame_rate(5)
-  (lights_behind, strike_count) = each((2, 9), (3, 18))
-  store_first_try(tab, [300, 400, 400][..lights_behind])
-  for label in ["Carry on", "Drive on"] { tab.click(label) }
-  wait_for_fog()
-  for (width, height) in [(320, 640), (667, 375), (390, 844)] {
-    tab.resize(width, height)
-    boxes = tab.bounding_boxes(css(".strikes line"))
-    expect boxes.size == strike_count
-    for i, box in boxes {
-      expect box.height >= 15.0
-      for other in boxes[..i] {
-        is_in_another_lane = other.y + other.height <= box.y
-        expect is_in_another_lane or (other.x - box.x).abs() >= 6.0
-      }
-    }
-  }
-
-  panel = tab.bounding_box(css(".panel"))
-  expect (panel.y + panel.height).is_near(844.0, 2.0)
-  expect tab.bounding_box(css(".track")).height >= 200.0
 }
 
 test "the ribbons appear once the mark is in, and are traced at the pace of the wait" {

@@ -1,3 +1,4 @@
+// The best total: when a trip counts toward it, and what it outlasts.
 import test_tabs { open_blank_tab, wait }
 import ./driver {
   drive_home, leave_light, lock_in_at, meetings, play_light, start_driving, text_of, wait_for_fog,
@@ -9,6 +10,32 @@ with test_tabs
 const poor_marks = [161, 161, 161, 161, 161, 161, 431]
 
 const route_1_meetings = [298, 374, 264, 400, 327, 401, 418]
+
+test "a better trip sets the best total, and a new route then starts from nothing" {
+  set_time_limit(2m)
+  tab = start_driving()
+  tab.store(:local, "best-total", "650")
+  drive_home(tab, meetings)
+  expect text_of(tab, ".final") == "700 of 700"
+  expect text_of(tab, ".standing p") == "Route 7. That beats your best of 650."
+  expect tab.stored(:local, "best-total") == "700"
+  tab.click("Take a new route")
+  expect text_of(tab, ".total") == "Score 0" and text_of(tab, ".street text") == "Alder Street"
+  expect tab.address() == "/"
+  play_light(tab, 290)
+  expect text_of(tab, ".flag.meeting").starts_with("Together ")
+  expect text_of(tab, ".flag.meeting") != "Together 14.50 s"
+}
+
+test "a worse trip leaves the best total alone, even if another tab set it on the way" {
+  set_time_limit(2m)
+  tab = start_driving()
+  tab.store(:local, "best-total", "650")
+  drive_home(tab, poor_marks)
+  expect text_of(tab, ".final") == "100 of 700"
+  expect text_of(tab, ".standing p") == "Route 7. Your best is 650."
+  expect tab.stored(:local, "best-total") == "650"
+}
 
 test "a saved best that no trip could have scored counts as none, and is replaced" {
   set_time_limit(5m)
