@@ -220,3 +220,11 @@ class Tab:
         for light, tick in enumerate(marks):
             self.play_light(tick)
             self.press("Drive on" if light < 6 else "Head home")
+
+    def share_with_copy_refused(self):
+        """Returns all that the page then says."""
+        self.run("navigator.clipboard.writeText = navigator.clipboard.write = () => Promise.reject()")
+        self.press("Challenge a friend")
+        self.wait_until("document.body.textContent.includes('The link is')")
+        self.run("document.getAnimations().forEach(animation => animation.finish())")
+        return self.run("document.body.innerText")

@@ -52,10 +52,7 @@ with Browser() as browser, Survey() as survey:
     look("the result")
 
     tab.press("Head home")
-    tab.run("navigator.clipboard.writeText = navigator.clipboard.write = () => Promise.reject()")
-    tab.press("Challenge a friend")
-    tab.wait_until("document.body.textContent.includes('The link is')")
-    tab.run("document.getAnimations().forEach(animation => animation.finish())")
+    tab.share_with_copy_refused()
     look("the summary, with a link that couldn't be copied")
     tab.visit(LONGEST_NAME)
     look("the offer to see who won")

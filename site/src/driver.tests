@@ -99,6 +99,12 @@ pub const anns_link = "{anns_old_link}&marks={fair_seals}"
 pub const bos_link =
   "/?route=7&from=Bo&beat=100-70-36-100-100-100-100&marks=d38f-9668-2cb4-3813-dd00-d817-1c75"
 
+// Dee's route meets at ticks 315, 265, 298, 451, 271, 419 and 420. Eve is the friend who races her.
+pub const dees_marks = [300, 280, 298, 440, 260, 400, 480]
+pub const eves_marks = [330, 260, 310, 451, 280, 430, 400]
+pub const dees_link =
+  "/?route=4242&from=Dee&beat=80-70-100-92-80-84-52&marks=827d-fb04-c3bf-ecd6-c784-914b-992e"
+
 // A link with no marks, from a friend who got the same points at every light.
 pub fn link_from(friend: Str, route: Int, points: Int) -> Text {
   "/?route={route}&from={friend}&beat={List.filled(7, "{points}").join("-")}"

@@ -215,3 +215,19 @@ test "on a narrow touch screen, each button is whole under the fog, and with a t
   expect text_of(tab, ".total") == "700"
   expect_whole_buttons(tab, 3)
 }
+
+test "the picture and the header have the sizes that each layout gives them" {
+  set_time_limit(3m)
+  (screen, picture_width, picture_height, header_height) = each(
+    (Screen { width: 1280, height: 800, has_touch: false }, 1132.0, 419.0, 60.0),
+    (Screen { width: 810, height: 1080 }, 776.0, 370.0, 60.0),
+    (Screen { width: 568, height: 320 }, 189.0, 131.0, 48.0),
+    (Screen { width: 390, height: 844 }, 390.0, 269.0, 48.0),
+  )
+  tab = open_game(screen: screen)
+  tab.click("Start driving")
+  wait_for_fog()
+  picture = tab.bounding_box(css(".scene"))
+  expect picture.width.is_near(picture_width, 1.0) and picture.height.is_near(picture_height, 1.0)
+  expect tab.bounding_box(css("header")).height.is_near(header_height, 1.0)
+}

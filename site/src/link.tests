@@ -1,6 +1,7 @@
 // Which route a link names. What's made of its challenge is in receiving.tests.
 import test_tabs { open_tab }
 import ./driver { play_light, start_driving, text_of }
+import ./saves { store_first_try }
 
 with test_tabs
 
@@ -30,4 +31,12 @@ test "a padded number deals its route, and a damaged one doesn't" {
   tab = start_driving(link: "/?route={number}")
   play_light(tab, 290)
   expect (text_of(tab, ".flag.meeting") == "Together 14.50 s") == is_route_7
+}
+
+test "a new route clears the address's query only if that has a route" {
+  (link, address) = each(("/?route=0", "/"), ("/?from=friend", "/?from=friend"))
+  tab = open_tab(link)
+  store_first_try(tab, [280])
+  tab.click("Take a new route")
+  expect tab.is_visible("Watch and listen") and tab.address() == address
 }

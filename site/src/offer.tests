@@ -1,7 +1,8 @@
 // What the title screen offers, and carrying on.
 import test_tabs { open_tab }
 import ./driver {
-  drive_home, fair_marks, lock_in_at, play_light, start_driving, text_at, text_of, wait_for_fog,
+  anns_link, dees_link, drive_home, fair_marks, lock_in_at, play_light, start_driving, text_at,
+  text_of, wait_for_fog,
 }
 import ./saves { store_first_try }
 
@@ -140,4 +141,23 @@ test "both of the offer's buttons work by keys" {
   wait_for_fog()
   for key in ["right", "enter"] { tab.press(key) }
   expect tab.is_visible("Wait for it…")
+}
+
+test "a link to another route comes before the try that's under way, which is still offered" {
+  tab = start_driving(link: anns_link)
+  wait_for_fog()
+  lock_in_at(tab, 280)
+  tab.visit(dees_link)
+  expect text_of(tab, ".race, .buttons button") == "Dee scored 558 on route 4242. | Start driving"
+  tab.visit("/")
+  expect text_of(tab, ".race, .panel h2")
+    == "Ann scored 560 on route 7. | Route 7, 1 of 7 lights behind you."
+}
+
+test "the focus stays where it is when another tab only makes the trip a replay" {
+  tab = open_tab("/?route=7")
+  tab.focus("How to play")
+  store_first_try(tab, fair_marks, is_finished: true)
+  expect text_of(tab, ".notice") == "You've driven route 7 before, so this is a replay."
+  expect tab.is_focused("How to play")
 }

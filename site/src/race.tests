@@ -1,7 +1,8 @@
 import test_tabs { css, open_blank_tab, open_tab }
 import ./driver {
-  anns_link, bos_link, fair_marks, lock_in_at, meetings, play_light, race_home, shared_link,
-  skip_to_summary, start_driving, text_of, wait_for_fog,
+  anns_link, bos_link, dees_link, drive_home, eves_marks, fair_marks, leave_light, lock_in_at,
+  meetings, open_game, play_light, race_home, route_7, shared_link, skip_to_summary, start_driving,
+  text_of, wait_for_fog,
 }
 import ./saves { store_first_try }
 
@@ -103,4 +104,44 @@ test "two challenges look alike until the result of the first light at which the
     expect (text_of(tabs[0], ".page") == text_of(tabs[1], ".page")) == (light == 0)
     for tab in tabs { tab.click("Drive on") }
   }
+}
+
+test "a race is won, answered, and seen again from a damaged link" {
+  set_time_limit(3m)
+  tab = start_driving(link: dees_link)
+  play_light(tab, eves_marks[0])
+  expect text_of(tab, ".flag.friend, .race") == "Dee 15.00 s | Dee got 80. You're level."
+  leave_light(tab)
+  drive_home(tab, eves_marks[1..6])
+  play_light(tab, eves_marks[6])
+  expect text_of(tab, ".flag.friend, .race") == "Dee 24.00 s | Dee got 52. You lead by 50."
+  leave_light(tab)
+  expect text_of(tab, ".race") == "You win, 608 to 558."
+
+  tab.type("Your name", "Eve")
+  expect shared_link(tab)
+    == "/?route=4242&from=Eve&beat=80-90-82-100-82-90-84&marks=0d67-9e68-2e83-b95f-2420-1c35-26be"
+
+  tab.visit("/?route=4242&from=Zed&beat=1")
+  expect tab.texts(css(".message p, .message h2")) == [
+    "That link's challenge is damaged.",
+    "Dee scored 558 on route 4242.",
+    "Driving route 4242 again would be a replay.",
+    "You're both home",
+  ]
+  tab.click("See who won")
+  expect text_of(tab, ".standing p") == "You win, 608 to 558. | Route 4242. Your best is 608."
+}
+
+test "a trip sets off with its link's newest challenge, and a random route with none" {
+  tab = open_game(link: each(route_7, "/"))
+
+  // This tab hears of neither.
+  saved = `{"route":7,"name":"Ann","points":[84,86,62,62,94,96,76]}`
+  tab.store(:unsent, "challenge/7", saved, is_heard: false)
+  is_linked = tab.address() == route_7
+  if not is_linked { store_first_try(tab, [300], is_heard: false) }
+
+  tab.click("Start driving")
+  expect race_home(tab, [280]) == [if is_linked { "Ann got 84. You're level." } else { "" }]
 }

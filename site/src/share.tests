@@ -1,7 +1,7 @@
 import test_tabs { BrowserTab, css, open_tab, role }
 import ./driver {
-  anns_link, drive_home, fair_marks, fair_seals, meetings, shared_link, skip_to_summary,
-  start_driving, text_of,
+  anns_link, dees_link, dees_marks, drive_home, fair_marks, fair_seals, meetings, shared_link,
+  skip_to_summary, start_driving, text_of,
 }
 import ./saves { store_first_try }
 
@@ -65,4 +65,15 @@ test "a replay sends the route alone, until the first try has every mark" {
   tab.set_storage_full(false)
   store_first_try(tab, fair_marks)
   expect shared_link(tab) == anns_link
+}
+
+test "the copy has a dot for each light and the total, and the page says that it was made" {
+  set_time_limit(2m)
+  tab = start_driving(link: "/?route=4242")
+  drive_home(tab, dees_marks)
+  expect text_of(tab, ".scored") == "80 | 70 | 100 | 92 | 80 | 84 | 52"
+  tab.type("Your name", "Dee")
+  expect shared_link(tab) == dees_link
+  expect tab.is_visible("Copied, with a link to the same seven lights.")
+  expect tab.copied()?.lines()[1] == "🟡🟡🎯🟢🟡🟡🟠 558 of 700"
 }

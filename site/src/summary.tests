@@ -1,5 +1,8 @@
 import test_tabs { css, open_tab }
-import ./driver { attribute_of, drive_home, skip_to_summary, start_driving, text_of }
+import ./driver {
+  attribute_of, dees_link, drive_home, eves_marks, skip_to_summary, start_driving, text_of,
+}
+import ./saves { store_first_try }
 
 with test_tabs
 
@@ -48,4 +51,16 @@ test "the total has the color of a light with the average points" {
   skip_to_summary(tab, marks)
   expect text_of(tab, ".final") == "{total} of 700"
   expect attribute_of(tab, ".final", "data-grade") == color
+}
+
+test "the rows sort by the wait, and by the size of the miss, whether early or late" {
+  tab = open_tab(dees_link)
+  store_first_try(tab, eves_marks, route: 4242, is_finished: true)
+  tab.click("See who won")
+  tab.click(css("th button", text: "Wait"))
+  expect text_of(tab, ".street-name")
+    == "Canal Road | Harbor Bridge | Foundry Lane | Alder Street | Market Cross | Orchard Hill | Kennel Row"
+  tab.click(css("th button", text: "Your mark"))
+  expect text_of(tab, ".street-name")
+    == "Kennel Row | Canal Road | Harbor Bridge | Market Cross | Foundry Lane | Alder Street | Orchard Hill"
 }

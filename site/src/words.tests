@@ -16,6 +16,17 @@ test "a verdict says which way the mark missed, and by what share of the wait" {
     == "You called it to the tick, after a wait of 10.00 s."
 }
 
+test rank {
+  700 => "You are the metronome"
+  698 => "You could conduct traffic"
+  620 => "You could conduct traffic"
+  618 => "You have a drummer's ear"
+  520 => "You have a drummer's ear"
+  518 => "You've found the beat"
+  400 => "You've found the beat"
+  398 => "It was a foggy night"
+}
+
 expect record(470, none) == "This was your first drive home."
 expect record(470, 468) == "That beats your best of 468."
 expect record(470, 470) == "Your best is 470."
