@@ -13,7 +13,12 @@ limits site
 
   // A view that could read a challenge could show a light's points or mark before the player's own.
   only site/src/game may use site/src/challenge.Challenge.read
-  only site/src/game may use site/src/logbook.challenge_at
+  only site/src/game may use site/src/logbook/challenges.stet
   only site/src/challenge may use site/src/seal.unseal
+
+  // Every save is in logbook/, where a view can reach only the player's name and the sound switch.
+  only site/src/logbook/ may use Storage, site/src/logbook/numbered.stet
+  only site/src/game may use site/src/logbook/best_total.stet
+  only site/src/game, site/src/logbook/best_total may use site/src/logbook/first_tries.stet
 
 ui site/

@@ -5,11 +5,13 @@ import ./game
 import ./header { Header }
 import ./help { Help }
 import ./keys
-import ./logbook
+import ./logbook/best_total
+import ./logbook/challenges
+import ./logbook/first_tries
+import ./logbook/settings
 import ./panel { Invitation, Panel }
 import ./scene/scene { Scene }
 import ./session
-import ./share
 import ./sound { Speaker, WebAudio }
 import ./summary { Summary }
 import ./timeline { Timeline }
@@ -22,12 +24,12 @@ with Speaker = WebAudio {}
 // These cover every handler and task. Nothing writes to the browser's storage but the remembering
 // of first marks, challenges and the player's name, the counting of a trip and the sound switch.
 claim never uses Storage.set except [
-  logbook.add_marks,
-  logbook.save_challenge,
-  logbook.restore_challenges,
-  share.save_name,
-  game.save_best,
-  sound.toggle_mute,
+  first_tries.add_marks,
+  challenges.save,
+  challenges.restore,
+  settings.save_name,
+  best_total.count,
+  settings.toggle_mute,
 ]
 
 // No light is scored except by way of `act` or `carry_on`, which count the trip at its last light.

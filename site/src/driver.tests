@@ -102,6 +102,7 @@ pub const bos_link =
 // Dee's route meets at ticks 315, 265, 298, 451, 271, 419 and 420. Eve is the friend who races her.
 pub const dees_marks = [300, 280, 298, 440, 260, 400, 480]
 pub const eves_marks = [330, 260, 310, 451, 280, 430, 400]
+
 pub const dees_link =
   "/?route=4242&from=Dee&beat=80-70-100-92-80-84-52&marks=827d-fb04-c3bf-ecd6-c784-914b-992e"
 

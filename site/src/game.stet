@@ -1,11 +1,11 @@
 // The state of the page, and the clock that drives it.
 import router
-import storage
-import ./best
 import ./challenge { Challenge }
 import ./cue
 import ./demo
-import ./logbook
+import ./logbook/best_total
+import ./logbook/challenges
+import ./logbook/first_tries
 import ./offer { Offer, offer_for }
 import ./round { preview_end, timeline_end }
 import ./route { Route, last_route }
@@ -27,13 +27,6 @@ live trip = @session.trip
 pub live route_number = @trip.route
 pub live is_at_last_light = @trip.is_at_last_light()
 pub live light = @trip.light()
-
-// Anything that's saved here and isn't a Total reads as none.
-live best_total = storage.slot<Total?>("best-total", none)
-
-// A slot can lose a save to a crash, or to another tab's at the same moment. So each total is also
-// kept in `:unsent`, which outlasts a crash, under a key that no other total can write over.
-const total_prefix = "total/"
 
 // What the best total was before the latest trip ended.
 var earlier_best: Total? = none
@@ -72,16 +65,16 @@ pub live dare = @offered_challenge.map(offered => words.dare(offered))
 
 // Another tab may save something while the title screen is up, and so may the recovery from a
 // crash.
-live other_tries = storage.watch(logbook.prefix, on.outside_change: update_title())
-live other_challenges = storage.watch(logbook.challenge_prefix, on.outside_change: catch_up())
+live other_tries = first_tries.watch(on.change: update_title())
+live other_challenges = challenges.watch(on.change: catch_up())
 
 task remember_challenge {
-  if linked_challenge() is some(linked) { logbook.save_challenge(linked) }
+  if linked_challenge() is some(linked) { challenges.save(linked) }
 }
 
 // The recovery may have written over a challenge that was saved as a page opened.
 fn catch_up() {
-  logbook.restore_challenges()
+  challenges.restore()
   update_title()
 }
 
@@ -91,8 +84,8 @@ fn update_title() {
 
 fn find_offer() -> Offer {
   linked = linked_route()
-  route = linked else logbook.latest_route() else return :start
-  offer_for(route, logbook.first_try_at(route), linked is not none)
+  route = linked else first_tries.latest_route() else return :start
+  offer_for(route, first_tries.at(route), linked is not none)
 }
 
 // The challenge of the route that the title screen is for, by a link or to carry on.
@@ -103,7 +96,7 @@ fn find_challenge() -> Challenge? {
 // The link's own challenge comes first, as it may not have been saved.
 fn challenge_at(route: Route) -> Challenge? {
   if linked_challenge() is some(linked) and linked.route == route { return linked }
-  logbook.challenge_at(route)
+  challenges.saved_at(route)
 }
 
 fn linked_challenge() -> Challenge? {
@@ -125,15 +118,13 @@ pub fn start() {
 
 pub fn carry_on(route: Route) {
   claim if old @session.trip.guesses().size < 7 and @session.trip.guesses().size == 7 {
-    @session.trip.is_replay or save_best called
+    @session.trip.is_replay or best_total.count called
   }
 
   was_finished = @session.trip.is_finished()
 
   // A tab that was frozen may have missed the news that this try is over.
-  if not @session.carry_on(route, logbook.first_try_at(route), challenge_at(route)) {
-    update_title()
-  }
+  if not @session.carry_on(route, first_tries.at(route), challenge_at(route)) { update_title() }
 
   if @session.trip.is_finished() and not was_finished { count_trip() }
 }
@@ -141,8 +132,8 @@ pub fn carry_on(route: Route) {
 pub fn see_who_won(route: Route) {
   claim never uses Storage.set
 
-  if @session.look_back(route, logbook.first_try_at(route), challenge_at(route)) {
-    read_best()
+  if @session.look_back(route, first_tries.at(route), challenge_at(route)) {
+    @earlier_best = best_total.so_far()
   } else {
     update_title()
   }
@@ -150,53 +141,33 @@ pub fn see_who_won(route: Route) {
 
 // Leaves a light that has turned green, for the next one or for home.
 pub fn drive_on() {
-  if not @session.arrive_home() { act(:drive_on) } else if @trip.is_replay { read_best() }
-}
-
-// Finds the best for the summary of a trip that doesn't count.
-fn read_best() {
-  @best_total.read_again()
-  @earlier_best = best.so_far(@best_total.value, saved_totals())
+  if not @session.arrive_home() {
+    act(:drive_on)
+  } else if @trip.is_replay {
+    @earlier_best = best_total.so_far()
+  }
 }
 
 fn record_marks() {
-  claim Session.compare_with called and logbook.add_marks called
+  claim Session.compare_with called and first_tries.add_marks called
 
-  @session.compare_with(logbook.first_try_at(@trip.route).marks)
-  logbook.add_marks(@session.trip)
+  @session.compare_with(first_tries.at(@trip.route).marks)
+  first_tries.add_marks(@session.trip)
 }
 
 fn count_trip() {
   proved require @session.trip.guesses().size == 7
-  claim if not @session.trip.is_replay { save_best called }
+  claim if not @session.trip.is_replay { best_total.count called }
 
   // Another tab that locked in at the same moment may have saved its mark over this one's.
   record_marks()
-  if not @session.trip.is_replay { save_best(@session.trip) }
+  if not @session.trip.is_replay { @earlier_best = best_total.count(@session.trip) }
 }
-
-fn save_best(finished: Trip) {
-  proved require finished.guesses().size == 7 and not finished.is_replay
-
-  earlier_totals = saved_totals()
-
-  // `change` sees the newest best, even one from another tab that this one hasn't heard about.
-  @earlier_best = @best_total.change(saved => best.raise(edit saved, earlier_totals, finished))
-
-  // If the storage is full, the slot has already said so, and the first try can count another day.
-  if Storage.set(:unsent, "{total_prefix}{finished.total()}", "scored") {
-    logbook.finish(finished.route)
-  }
-}
-
-fn saved_totals() -> List<Total> { Storage.keys(:unsent).filter_map(key => total_named_by(key)) }
-
-fn total_named_by(key: Str) -> Total? { Total.of(try key.strip_prefix(total_prefix)?.to_int()) }
 
 pub fn boast() -> Text { words.boast(@trip) }
 
 pub fn challenge_from(typed_name: Str) -> Challenge? {
-  @session.challenge_to_send(typed_name, logbook.first_try_at(@trip.route))
+  @session.challenge_to_send(typed_name, first_tries.at(@trip.route))
 }
 
 pub fn take_new_route() {
@@ -209,7 +180,7 @@ pub fn take_new_route() {
 pub fn act(step: Step) {
   // The step that scores the last light counts the trip, since the player may never head home.
   claim if old @session.trip.guesses().size < 7 and @session.trip.guesses().size == 7 {
-    @session.trip.is_replay or save_best called
+    @session.trip.is_replay or best_total.count called
   }
 
   // The step that locks in a mark remembers it, before any of the wait can be seen.

@@ -1,9 +1,9 @@
 // The bar along the top, which has the name of the game and the score so far.
 import icons { Icon }
 import ./game
+import ./logbook/settings
 import ./route { Light }
 import ./score { grade }
-import ./sound
 
 pub view Header() {
   <header>
@@ -21,10 +21,10 @@ pub view Header() {
 }
 
 view SoundButton() {
-  live label = if sound.is_muted { "Turn the sound on" } else { "Turn the sound off" }
+  live label = if settings.is_muted { "Turn the sound on" } else { "Turn the sound off" }
 
-  <button class="ghost icon" aria-label={@label} on.click={sound.toggle_mute()}>
-    <Icon name={if sound.is_muted { icons.volume_x } else { icons.volume_2 }}/>
+  <button class="ghost icon" aria-label={@label} on.click={settings.toggle_mute()}>
+    <Icon name={if settings.is_muted { icons.volume_x } else { icons.volume_2 }}/>
   </button>
 }
 

@@ -1,8 +1,8 @@
 // The keyboard's shortcuts.
 import widgets/shortcuts { Command }
 import ./game
+import ./logbook/settings
 import ./rhythm { ticks_per_second }
-import ./sound
 import ./timeline
 
 pub type Action = nudge(ticks: Int) | watch_again | skip_wait | toggle_mute | help
@@ -34,7 +34,7 @@ pub fn press(key: KeyEvent) {
     }
     :watch_again => game.act(:watch_again)
     :skip_wait => game.act(:skip_wait)
-    :toggle_mute => if not key.repeat { sound.toggle_mute() }
+    :toggle_mute => if not key.repeat { settings.toggle_mute() }
     :help => game.show_help(true)
   }
 }

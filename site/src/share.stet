@@ -1,14 +1,7 @@
 // Sending a result to a friend, with a link that races them over the same lights.
 import browser
-import storage
 import widgets/toasts
-import ./challenge { tidy_name }
 import ./game
-
-live name_slot = storage.slot<Text>("name", "")
-pub live saved_name = tidy_name(@name_slot.value)
-
-pub fn save_name(typed: Str) { @name_slot.set(tidy_name(typed)) }
 
 pub action copy_result(typed_name: Text) {
   skip if running

@@ -1,21 +1,16 @@
 // The car's sounds, which are made up from plain tones.
 import browser
-import storage
 import ./cue { Cue }
+import ./logbook/settings
 
 pub port Speaker {
   play(cue: Cue)
 }
 
-live muted = storage.slot("muted", false)
-pub live is_muted = @muted.value
-
 var audio: AudioContext? = none
 
-pub fn toggle_mute() { @muted.set(not @is_muted) }
-
 pub fn play(cue: Cue) {
-  if not @is_muted { Speaker.play(cue) }
+  if not settings.is_muted { Speaker.play(cue) }
 }
 
 // A browser only lets sound start, or start again after an interruption, on a click or a key press.

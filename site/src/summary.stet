@@ -4,6 +4,7 @@ import icons { Icon }
 import extra/data_table
 import ./challenge { tidy_name }
 import ./game
+import ./logbook/settings
 import ./race { Race }
 import ./ribbon
 import ./round { HiddenTick, preview_end, timeline_end }
@@ -86,7 +87,7 @@ pub view Summary() {
 
 // The field keeps what's typed as it is, or a space could never come between two words.
 view Sharing() {
-  var name = share.saved_name
+  var name = settings.name
 
   <label>
     "Your name"
@@ -94,7 +95,7 @@ view Sharing() {
       autocomplete="nickname"
       placeholder="Optional"
       value={edit @name}
-      on.input={share.save_name(value)}
+      on.input={settings.save_name(value)}
       on.change={@name = tidy_name(@name)}
     />
   </label>

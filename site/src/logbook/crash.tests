@@ -1,8 +1,8 @@
 // A route's challenge is the one whose link was opened last, crash or no crash.
 import random
 import test_tabs { BrowserTab, TabStorageArea, open_tab, wait }
-import ./driver { link_from, text_at }
-import ./saves { Snapshot, snapshot }
+import ../driver { link_from, text_at }
+import ../saves { Snapshot, snapshot }
 
 with test_tabs
 
