@@ -12,7 +12,8 @@ limits site
   only site/src/game may use site/src/session.Session.new
 
   // A view that could read a challenge could show a light's points or mark before the player's own.
-  only site/src/game may use site/src/challenge.Challenge.read
+  only site/src/link may use site/src/challenge.Challenge.read
+  only site/src/game may use site/src/link.challenge
   only site/src/game may use site/src/logbook/challenges.stet
   only site/src/challenge may use site/src/seal.unseal
 

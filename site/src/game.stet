@@ -1,8 +1,8 @@
 // The state of the page, and the clock that drives it.
-import router
 import ./challenge { Challenge }
 import ./cue
 import ./demo
+import ./link
 import ./logbook/best_total
 import ./logbook/challenges
 import ./logbook/first_tries
@@ -18,7 +18,7 @@ import ./words
 // A hidden tab gets no frames, so a gap that's longer than this counts as a pause.
 const longest_frame_ms = 250
 
-var session = Session(linked_route() else random_route())
+var session = Session(link.route() else random_route())
 var demo_stop = demo.start()
 
 pub live screen = @session.screen
@@ -52,11 +52,6 @@ pub live tick = @stop.tick()
 // Where the keys move the mark from, which is the middle of the fog until there is one.
 pub live cursor: Int = @stop.mark else (preview_end + timeline_end) / 2
 
-pub live is_link_damaged = router.query("route") is not none and linked_route() is none
-
-pub live is_challenge_damaged =
-  linked_route() is not none and router.query("beat") is not none and linked_challenge() is none
-
 pub var offer = find_offer()
 
 // It's private, since a view mustn't show a light's points before the player has driven it.
@@ -69,7 +64,7 @@ live other_tries = first_tries.watch(on.change: update_title())
 live other_challenges = challenges.watch(on.change: catch_up())
 
 task remember_challenge {
-  if linked_challenge() is some(linked) { challenges.save(linked) }
+  if link.challenge() is some(linked) { challenges.save(linked) }
 }
 
 // The recovery may have written over a challenge that was saved as a page opened.
@@ -83,37 +78,27 @@ fn update_title() {
 }
 
 fn find_offer() -> Offer {
-  linked = linked_route()
+  linked = link.route()
   route = linked else first_tries.latest_route() else return :start
   offer_for(route, first_tries.at(route), linked is not none)
 }
 
 // The challenge of the route that the title screen is for, by a link or to carry on.
 fn find_challenge() -> Challenge? {
-  challenge_at(if find_offer() is :carry_on(route, _) { route } else { try linked_route() })
+  challenge_at(if find_offer() is :carry_on(route, _) { route } else { try link.route() })
 }
 
 // The link's own challenge comes first, as it may not have been saved.
 fn challenge_at(route: Route) -> Challenge? {
-  if linked_challenge() is some(linked) and linked.route == route { return linked }
+  if link.challenge() is some(linked) and linked.route == route { return linked }
   challenges.saved_at(route)
-}
-
-fn linked_challenge() -> Challenge? {
-  (from, marks) = (router.query("from") else "", router.query("marks") else "")
-  Challenge.read(try linked_route(), from, try router.query("beat"), marks)
-}
-
-fn linked_route() -> Route? {
-  number = try router.query("route")
-  Route.of(try number.to_int())
 }
 
 fn random_route() -> Route { 1 + Random.below(last_route) }
 
 // With no link the route is a random one, which has no race.
 pub fn start() {
-  @session.start(if linked_route() is none { none } else { challenge_at(@trip.route) })
+  @session.start(if link.route() is none { none } else { challenge_at(@trip.route) })
 }
 
 pub fn carry_on(route: Route) {
@@ -172,9 +157,7 @@ pub fn challenge_from(typed_name: Str) -> Challenge? {
 
 pub fn take_new_route() {
   @session.take_new_route(random_route())
-
-  // Otherwise a reload would go back to the route in the link.
-  if router.query("route") is not none { router.replace("?") }
+  link.forget()
 }
 
 pub fn act(step: Step) {

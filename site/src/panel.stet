@@ -1,6 +1,7 @@
 // What to do now, and the buttons to do it with.
 import icons { Icon }
 import ./game
+import ./link
 import ./score { Guess, grade }
 import ./trip { light_count }
 import ./words
@@ -11,8 +12,8 @@ pub view Invitation() {
   <section class="panel">
     <div class="message">
       <div>
-        if game.is_link_damaged { <p class="notice">"That link doesn't name a route."</p> }
-        if game.is_challenge_damaged { <p class="notice">"That link's challenge is damaged."</p> }
+        if link.is_route_damaged { <p class="notice">"That link doesn't name a route."</p> }
+        if link.is_challenge_damaged { <p class="notice">"That link's challenge is damaged."</p> }
         if game.dare is some(dare) { <p class="race">{dare}</p> }
         if game.offer is :replay(route) {
           <p class="notice">
