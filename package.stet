@@ -13,13 +13,16 @@ limits site
 
   // A view that could read a challenge could show a light's points or mark before the player's own.
   only site/src/link may use site/src/challenge.Challenge.read
-  only site/src/game may use site/src/link.challenge
-  only site/src/game may use site/src/logbook/challenges.stet
+  only site/src/title may use site/src/link.challenge, site/src/logbook/challenges.stet
+  only site/src/game may use site/src/title.challenge_for
   only site/src/challenge may use site/src/seal.unseal
 
   // Every save is in logbook/, where a view can reach only the player's name and the sound switch.
   only site/src/logbook/ may use Storage, site/src/logbook/numbered.stet
   only site/src/game may use site/src/logbook/best_total.stet
-  only site/src/game, site/src/logbook/best_total may use site/src/logbook/first_tries.stet
+  only site/src/game, site/src/title, site/src/logbook/ may use site/src/logbook/first_tries.stet
+
+  // A view changes the address or the offer only by taking one of the game's steps.
+  only site/src/game may use site/src/link.forget, site/src/title.refresh
 
 ui site/

@@ -1,16 +1,15 @@
-// The state of the page, and the clock that drives it.
+// The game in play: its session, what the views may see of that, and the clock that drives it.
 import ./challenge { Challenge }
 import ./cue
 import ./demo
 import ./link
 import ./logbook/best_total
-import ./logbook/challenges
 import ./logbook/first_tries
-import ./offer { Offer, offer_for }
 import ./round { preview_end, timeline_end }
 import ./route { Route, last_route }
 import ./session { Session }
 import ./sound
+import ./title
 import ./track { tracks_of }
 import ./trip { Step, Total, Trip }
 import ./words
@@ -52,54 +51,9 @@ pub live tick = @stop.tick()
 // Where the keys move the mark from, which is the middle of the fog until there is one.
 pub live cursor: Int = @stop.mark else (preview_end + timeline_end) / 2
 
-pub var offer = find_offer()
-
-// It's private, since a view mustn't show a light's points before the player has driven it.
-var offered_challenge = find_challenge()
-pub live dare = @offered_challenge.map(offered => words.dare(offered))
-
-// Another tab may save something while the title screen is up, and so may the recovery from a
-// crash.
-live other_tries = first_tries.watch(on.change: update_title())
-live other_challenges = challenges.watch(on.change: catch_up())
-
-task remember_challenge {
-  if link.challenge() is some(linked) { challenges.save(linked) }
-}
-
-// The recovery may have written over a challenge that was saved as a page opened.
-fn catch_up() {
-  challenges.restore()
-  update_title()
-}
-
-fn update_title() {
-  (@offer, @offered_challenge) = (find_offer(), find_challenge())
-}
-
-fn find_offer() -> Offer {
-  linked = link.route()
-  route = linked else first_tries.latest_route() else return :start
-  offer_for(route, first_tries.at(route), linked is not none)
-}
-
-// The challenge of the route that the title screen is for, by a link or to carry on.
-fn find_challenge() -> Challenge? {
-  challenge_at(if find_offer() is :carry_on(route, _) { route } else { try link.route() })
-}
-
-// The link's own challenge comes first, as it may not have been saved.
-fn challenge_at(route: Route) -> Challenge? {
-  if link.challenge() is some(linked) and linked.route == route { return linked }
-  challenges.saved_at(route)
-}
-
 fn random_route() -> Route { 1 + Random.below(last_route) }
 
-// With no link the route is a random one, which has no race.
-pub fn start() {
-  @session.start(if link.route() is none { none } else { challenge_at(@trip.route) })
-}
+pub fn start() { @session.start(title.challenge_for(@trip.route)) }
 
 pub fn carry_on(route: Route) {
   claim if old @session.trip.guesses().size < 7 and @session.trip.guesses().size == 7 {
@@ -109,7 +63,9 @@ pub fn carry_on(route: Route) {
   was_finished = @session.trip.is_finished()
 
   // A tab that was frozen may have missed the news that this try is over.
-  if not @session.carry_on(route, first_tries.at(route), challenge_at(route)) { update_title() }
+  if not @session.carry_on(route, first_tries.at(route), title.challenge_for(route)) {
+    title.refresh()
+  }
 
   if @session.trip.is_finished() and not was_finished { count_trip() }
 }
@@ -117,10 +73,10 @@ pub fn carry_on(route: Route) {
 pub fn see_who_won(route: Route) {
   claim never uses Storage.set
 
-  if @session.look_back(route, first_tries.at(route), challenge_at(route)) {
+  if @session.look_back(route, first_tries.at(route), title.challenge_for(route)) {
     @earlier_best = best_total.so_far()
   } else {
-    update_title()
+    title.refresh()
   }
 }
 

@@ -3,52 +3,61 @@ import icons { Icon }
 import ./game
 import ./link
 import ./score { Guess, grade }
+import ./title
 import ./trip { light_count }
 import ./words
 
 pub view Invitation() {
-  live is_race_over = game.offer is :replay(_) and game.dare is not none
-
   <section class="panel">
-    <div class="message">
-      <div>
-        if link.is_route_damaged { <p class="notice">"That link doesn't name a route."</p> }
-        if link.is_challenge_damaged { <p class="notice">"That link's challenge is damaged."</p> }
-        if game.dare is some(dare) { <p class="race">{dare}</p> }
-        if game.offer is :replay(route) {
-          <p class="notice">
-            if @is_race_over {
-              "Driving route {route} again would be a replay."
-            } else {
-              "You've driven route {route} before, so this is a replay."
-            }
-          </p>
-        }
-        if game.offer is :carry_on(route, lights_behind) {
-          <Lines title="Route {route}, {lights_behind} of {light_count} lights behind you.">
-            "Pick up at your last result, with all of your points so far."
-          </Lines>
-        } else if @is_race_over {
-          <h2>"You're both home"</h2>
-        } else {
-          <Lines title="Seven red lights between you and home">
+    match title.shown.offer {
+      // If these had an arm each, the button would take the focus as one turned into the other.
+      :start(_) | :replay(_) => {
+        <Greeting>
+          <Lines heading="Seven red lights between you and home">
             "Watch the rhythms drift apart. When the glass fogs over, call the moment when they'll next land together."
           </Lines>
-        }
-      </div>
-    </div>
-    <div class="buttons">
-      if game.offer is :carry_on(route, _) {
-        <button on.click={game.take_new_route()}>"Take a new route"</button>
-        <button class="primary" autofocus on.click={game.carry_on(route)}>"Carry on"</button>
-      } else if game.offer is :replay(route) and @is_race_over {
-        <button on.click={game.start()}>"Start driving"</button>
-        <button class="primary" autofocus on.click={game.see_who_won(route)}>"See who won"</button>
-      } else {
-        <button class="primary" autofocus on.click={game.start()}>"Start driving"</button>
+        </Greeting>
+        <div class="buttons">
+          <button class="primary" autofocus on.click={game.start()}>"Start driving"</button>
+        </div>
       }
-    </div>
+      :see_who_won(route) => {
+        <Greeting><h2>"You're both home"</h2></Greeting>
+        <div class="buttons">
+          <button on.click={game.start()}>"Start driving"</button>
+          <button class="primary" autofocus on.click={game.see_who_won(route)}>
+            "See who won"
+          </button>
+        </div>
+      }
+      :carry_on(route, lights_behind) => {
+        <Greeting>
+          <Lines heading="Route {route}, {lights_behind} of {light_count} lights behind you.">
+            "Pick up at your last result, with all of your points so far."
+          </Lines>
+        </Greeting>
+        <div class="buttons">
+          <button on.click={game.take_new_route()}>"Take a new route"</button>
+          <button class="primary" autofocus on.click={game.carry_on(route)}>"Carry on"</button>
+        </div>
+      }
+    }
   </section>
+}
+
+// An offer's heading, under whatever there is to say of the link and the route.
+view Greeting(children: view()) {
+  <div class="message">
+    <div>
+      if link.is_route_damaged { <p class="notice">"That link doesn't name a route."</p> }
+      if link.is_challenge_damaged { <p class="notice">"That link's challenge is damaged."</p> }
+      if title.shown.dare is some(dare) { <p class="race">{dare}</p> }
+      if words.replay_warning(title.shown.offer) is some(warning) {
+        <p class="notice">{warning}</p>
+      }
+      children()
+    </div>
+  </div>
 }
 
 pub view Panel() {
@@ -62,20 +71,20 @@ view Message() {
   live who = if game.rhythms.dog is none { "the two" } else { "all three" }
 
   match game.phase {
-    :watching => <Lines title="Watch and listen">{game.light.hint}</Lines>
-    :marking => <Lines title="When will {@who} next strike together?">
+    :watching => <Lines heading="Watch and listen">{game.light.hint}</Lines>
+    :marking => <Lines heading="When will {@who} next strike together?">
       "Time stands still while the glass is fogged. Mark the moment on the timeline."
     </Lines>
-    :playing_out => <Lines title="Wait for it…">
+    :playing_out => <Lines heading="Wait for it…">
       "The light turns green when {@who} strike together."
     </Lines>
     :revealed => if game.guess is some(guess) { <Result guess={guess}/> }
   }
 }
 
-view Lines(title: Str, race: Text? = none, children: view()) {
+view Lines(heading: Str, race: Text? = none, children: view()) {
   <div>
-    <h2>{title}</h2>
+    <h2>{heading}</h2>
     <p>children()</p>
     if race is some(standing) { <p class="race">{standing}</p> }
   </div>
@@ -84,7 +93,7 @@ view Lines(title: Str, race: Text? = none, children: view()) {
 view Result(guess: Guess) {
   <p class="points" data-grade={grade(guess.points()).name}><b>"{guess.points()}"</b> " points"</p>
   <Lines
-    title={grade(guess.points()).headline}
+    heading={grade(guess.points()).headline}
     race={game.race.map(race => words.race_so_far(race))}
   >
     "{words.verdict(guess)} {words.lesson(guess.round)}"

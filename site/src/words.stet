@@ -1,5 +1,6 @@
 // The page's figures and sentences.
 import ./challenge { Challenge }
+import ./offer { Offer }
 import ./race { Race }
 import ./rhythm { Rhythm, ms_per_tick }
 import ./round { Round, preview_end }
@@ -80,6 +81,14 @@ pub fn boast(trip: Trip) -> Text {
 
 pub fn dare(challenge: Challenge) -> Text {
   "{challenge.sender()} scored {challenge.total()} on route {challenge.route}."
+}
+
+pub fn replay_warning(offer: Offer) -> Text? {
+  match offer {
+    :replay(route) => "You've driven route {route} before, so this is a replay."
+    :see_who_won(route) => "Driving route {route} again would be a replay."
+    :start(_) | :carry_on(_, _) => none
+  }
 }
 
 // How the race stands at the light that has just been scored.
