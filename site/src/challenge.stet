@@ -23,15 +23,10 @@ pub fn tidy_name(typed: Str) -> Text {
 
 // The name is empty if the driver gave none. A seal is none if it couldn't be read, or if the
 // challenge is from before links had marks.
-pub data Challenge {
-  route: Route,
-  name: Text,
-  points: List<Points>,
-  seals: [Seal?; 7] = [none; 7],
-  opened_at: Moment = Moment.epoch(),  // When this browser opened its link. Only a save has this.
-} where name == tidy_name(name) and is_scorecard(points)
+pub data Challenge { route: Route, name: Text, points: List<Points>, seals: [Seal?; 7] = [none; 7] }
+  where name == tidy_name(name) and is_scorecard(points)
 
-pub Challenge is Json { is_saved = true }
+pub Challenge is Json
 
 fn is_scorecard(points: [Points]) -> Bool {
   claim result == (points.size == 7 and every scored in points { scored % 2 == 0 })

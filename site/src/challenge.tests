@@ -1,3 +1,5 @@
+import ./opening { Opening }
+
 test "a name is trimmed, and cut to 20 whole characters" {
   expect tidy_name(" Ann ") == "Ann" and tidy_name("\u{a0}\t\u{3000}") == ""
   expect tidy_name("   ABCDEFGHIJKLMNOPQRSTUVWXYZ") == "ABCDEFGHIJKLMNOPQRST"
@@ -38,7 +40,9 @@ test "a link reads back as the challenge that made it" (
   (from, beat) = (url.find_param(query, "from") else "", url.find_param(query, "beat") else "")
   expect url.find_param(query, "route") == "{route}" and query.lines().size == 1
   expect Challenge.read(route, from, beat, url.find_param(query, "marks") else "") == sent
-  expect json.try_decode<Challenge>(json.encode(sent)) == sent
+
+  saved = opening.opened(sent, Clock.now(), none)
+  expect json.try_decode<Opening>(json.encode(saved))?.challenge.value == sent
 }
 
 test "each of a link's seven numbers has to be even, and from 0 to 100" {

@@ -5,8 +5,11 @@ test "a saved challenge's seals that can't be read are left out, and the others 
     (`"x"`, [none; 7]),
     (`null`, [none; 7]),
   )
-  text = `{"route":7,"name":"Ann","points":[2,2,2,2,2,2,2],"seals":` + saved + "}"
+  text = `{"route":7,"name":"Ann","points":[2,2,2,2,2,2,2],"seals":`
+    + saved
+    + `,"opened_at":"1970-01-01T00:00:05.000Z"}`
+  challenge = Challenge { route: 7, name: "Ann", points: [2, 2, 2, 2, 2, 2, 2], seals }
   expect without_damaged_seals(text)
-    == Challenge { route: 7, name: "Ann", points: [2, 2, 2, 2, 2, 2, 2], seals }
+    == Opening { challenge: Flat(challenge), opened_at: Moment.epoch() + 5s }
   expect without_damaged_seals(text.replace("[2,", "[3,")) is none
 }
