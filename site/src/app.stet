@@ -37,7 +37,7 @@ claim never uses session.Session.apply except [game.act]
 claim never uses session.Session.carry_on except [game.carry_on]
 
 // On a short screen, the button that began the preview may be far below the picture.
-task show_preview {
+task scroll_to_preview {
   run while game.screen == :driving and game.phase == :watching
 
   Window.scroll("html", 0, 0)

@@ -29,7 +29,7 @@ pub live light = @trip.light()
 
 // What the best total was before the latest trip ended.
 var earlier_best: Total? = none
-pub live standing = words.standing(@trip, @session.is_looking_back, @earlier_best)
+pub live route_and_best = words.route_and_best(@trip, @session.is_looking_back, @earlier_best)
 
 pub live guesses = @trip.guesses()
 pub live total = @trip.total()

@@ -82,11 +82,11 @@ view Message() {
   }
 }
 
-view Lines(heading: Str, race: Text? = none, children: view()) {
+view Lines(heading: Str, race_so_far: Text? = none, children: view()) {
   <div>
     <h2>{heading}</h2>
     <p>children()</p>
-    if race is some(standing) { <p class="race">{standing}</p> }
+    if race_so_far is some(sentence) { <p class="race">{sentence}</p> }
   </div>
 }
 
@@ -94,7 +94,7 @@ view Result(guess: Guess) {
   <p class="points" data-grade={grade(guess.points()).name}><b>"{guess.points()}"</b> " points"</p>
   <Lines
     heading={grade(guess.points()).headline}
-    race={game.race.map(race => words.race_so_far(race))}
+    race_so_far={game.race.map(race => words.race_so_far(race))}
   >
     "{words.verdict(guess)} {words.lesson(guess.round)}"
   </Lines>

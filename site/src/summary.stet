@@ -15,7 +15,7 @@ import ./trip { light_count, perfect_total }
 import ./words
 
 // A row of the table. The cells are drawn from the guess itself, and these are what it sorts by.
-pub data Line { light: Int, street: Text, wait: Int, miss: Int, points: Int, friend: Int? }
+pub data Line { light: Int, street: Text, wait: Int, miss: Int, points: Int, their_points: Int? }
 pub Line is fields.Fields
 
 const own_columns: List<data_table.Column> = [
@@ -28,7 +28,7 @@ const own_columns: List<data_table.Column> = [
 
 fn columns_for(race: Race?) -> List<data_table.Column> {
   friend = race?.friend else return own_columns
-  own_columns + [data_table.column("friend", friend, numeric: true)]
+  own_columns + [data_table.column("their_points", friend, numeric: true)]
 }
 
 fn lines_of(guesses: [Guess], race: Race?) -> List<Line> {
@@ -41,7 +41,7 @@ fn lines_of(guesses: [Guess], race: Race?) -> List<Line> {
       wait: guess.round.wait(),
       miss: guess.miss(),
       points: guess.points(),
-      friend: race.map(run => Int(run.their_points[light])),
+      their_points: race.map(run => Int(run.their_points[light])),
     })
   }
 
@@ -61,7 +61,7 @@ pub view Summary() {
       <div class="standing">
         <h2 tabindex="-1" autofocus>"Home at last. {words.rank(game.total)}."</h2>
         if game.race is some(race) { <p class="race">{words.outcome(race)}</p> }
-        <p>{game.standing}</p>
+        <p>{game.route_and_best}</p>
       </div>
       <div class="row">
         <Sharing/>
@@ -110,7 +110,9 @@ view Cell(line: Line, guess: Guess, field: Str) {
     "ribbons" => <Miniature guess={guess} friends_mark={game.race?.their_marks[line.light]}/>
     "wait" => <span class="wait">{words.seconds(guess.round.wait())}</span>
     "miss" => <span class="miss">{words.miss(guess)}</span>
-    "friend" => if line.friend is some(points) { <span class="theirs">"{points}"</span> }
+    "their_points" => if line.their_points is some(points) {
+      <span class="theirs">"{points}"</span>
+    }
     else => <b class="scored" data-grade={grade(guess.points()).name}>"{guess.points()}"</b>
   }
 }

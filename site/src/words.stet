@@ -110,7 +110,8 @@ pub fn outcome(race: Race) -> Text {
   }
 }
 
-pub fn standing(trip: Trip, is_looking_back: Bool, earlier_best: Int?) -> Text {
+// The summary's sentence about the route and the best total.
+pub fn route_and_best(trip: Trip, is_looking_back: Bool, earlier_best: Int?) -> Text {
   if not trip.is_replay and not is_looking_back {
     return "Route {trip.route}. {record(trip.total(), earlier_best)}"
   }
