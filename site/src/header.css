@@ -1,4 +1,10 @@
-header { display: flex; align-items: center; gap: 1.25rem; min-height: 3.75rem; padding-inline: 0.5rem }
+header {
+  display: flex;
+  align-items: center;
+  gap: 1.25rem;
+  min-height: var(--header-height);
+  padding-inline: 0.5rem;
+}
 
 h1 { flex: 1; margin: 0; font-family: var(--font-title); font-size: 1.65rem; font-weight: 600 }
 h1 span { color: var(--part); white-space: nowrap }
@@ -28,21 +34,23 @@ h1 i { color: var(--dim); font-weight: 400 }
 /* A contrast theme takes away the red lamp. */
 @media (forced-colors: active) { .progress li[aria-current="step"] { border-width: 3px } }
 
+/* The header gives up room in three steps, each of which adds to the one before. First it gets
+   lower, as it also does on a short screen. */
 @media (max-width: 50rem), (max-height: 32rem) {
-  header { min-height: 3rem }
+  header { min-height: var(--low-header-height) }
   h1 { font-size: 1.25rem }
 }
 
-/* There's only room for one row, so the score takes the place of the name. */
+/* Then smaller lights and the score take the place of the name. */
 @media (max-width: 44rem) {
   header { gap: 0.5rem; padding-left: 1rem }
   header:has(.progress) h1 { position: absolute; clip-path: inset(50%) }
-  .total span { display: none }
   .progress { flex: 1; gap: 0.5rem }
   .progress ol { gap: 2px }
   .progress li { width: 1.55rem; height: 1.55rem; font-size: 0.65rem }
 }
 
+/* Then the gaps close, and the lights may be squeezed. */
 @media (max-width: 22rem) {
   header { gap: 0; padding-inline: 0.5rem 0 }
   h1 { line-height: 1.1 }
@@ -50,11 +58,13 @@ h1 i { color: var(--dim); font-weight: 400 }
   .progress ol, .progress li { min-width: 0 }
 }
 
-/* The lights no longer fit beside the buttons, so they have a row of their own. */
+/* While all that shares one row, there's no room for the word "Score". */
+@media (20rem <= width <= 44rem) { .total span { display: none } }
+
+/* Here the lights no longer fit beside the buttons, so they have a row of their own. */
 @media (width < 20rem) {
   header:has(.progress) { flex-wrap: wrap; padding-bottom: 0.25rem }
   .progress { display: contents }
   .progress ol { order: 1; justify-content: space-between; width: 100%; padding-right: 0.5rem }
   .total { flex: 1 }
-  .total span { display: inline }
 }

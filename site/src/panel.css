@@ -3,7 +3,7 @@
   align-items: center;
   justify-content: space-between;
   gap: 0.75rem 1.5rem;
-  min-height: 6.25rem;
+  min-height: var(--panel-height);
   padding: 0.5rem 1.5rem;
   border-top: 1px solid var(--rule);
   background: var(--dash);
@@ -24,9 +24,20 @@
 .buttons button { min-width: 2.75rem; min-height: 2.75rem; touch-action: manipulation }
 .buttons .primary { min-width: 9rem; font-weight: 650 }
 
+/* On a narrow screen or an upright tablet, the buttons go under the words. Those have a least
+   height, so that the main button keeps its spot as they change. */
 @media (max-width: 40rem), (max-width: 50rem) and (orientation: portrait) {
-  .panel { flex-direction: column; align-items: stretch; gap: 0.5rem; padding: 0.75rem 1rem }
-  .message { align-items: start; gap: 0.5rem; min-height: clamp(6.5rem, 15.5dvh, 9rem) }
+  .panel {
+    flex-direction: column;
+    align-items: stretch;
+    gap: var(--sideways-panel-gap, 0.5rem);
+    padding: var(--sideways-panel-padding, 0.75rem) 1rem;
+  }
+  .message {
+    align-items: start;
+    gap: 0.5rem;
+    min-height: var(--sideways-message-height, clamp(6.5rem, 15.5dvh, 9rem));
+  }
   .message h2 { font-size: 1.15rem }
   .buttons { flex-wrap: wrap; justify-content: end; gap: 0.35rem }
   .buttons .primary { min-width: min(7.5rem, 30vw) }
@@ -42,19 +53,13 @@
   }
 }
 
-@media (max-width: 23rem) { .buttons .ghost :global(svg) { display: none } }
-
+/* Short */
 @media (max-height: 32rem) {
-  .panel { grid-column: 1 / -1; padding-inline: 1rem }
+  .panel { padding-inline: 1rem }
   .message:has(.race) { gap: 0.5rem; line-height: 1.3 }
   .message h2 { font-size: 1.15rem }
 }
 
-/* On a small phone that's held sideways, the buttons are under the words, and as high as a result
-   lets them be. */
-@media (max-height: 32rem) and (max-width: 40rem) and (orientation: landscape) {
-  .panel { gap: 0.25rem; padding-block: 0.4rem }
-  .message { min-height: 5.4rem }
-}
-
+/* To keep the fog's four buttons in one row, an icon goes, and then some of the padding. */
+@media (max-width: 23rem) { .buttons .ghost :global(svg) { display: none } }
 @media (width < 20rem) { .panel { padding-inline: 0.75rem } }

@@ -1,3 +1,4 @@
+/* app.css adds up this part's heights, as `--timeline-height` and `--around-track`. */
 .timeline { padding: 0.35rem 1.5rem 0 }
 
 .legend {
@@ -129,23 +130,17 @@
   .timeline { forced-color-adjust: none; background: var(--night); color: var(--ink) }
 }
 
+/* Narrow or short */
 @media (max-width: 40rem), (max-height: 32rem) {
   .timeline { display: flex; flex-direction: column; padding: 0.5rem 1rem 0 }
-  .legend { gap: 0 0.6rem; font-size: min(0.75rem, 3vw) }
-  .track { flex: auto; height: 5.5rem; margin-top: 1.6rem }
+  .legend { gap: 0 0.6rem; font-size: min(0.75rem, var(--sideways-legend-size, 3vw)) }
+  .track { flex: auto; height: var(--sideways-track-height, 5.5rem); margin-top: 1.6rem }
   .bead { stroke-width: 8 }
-  .axis { font-size: min(0.75rem, 4vw) }
+  .axis { font-size: min(0.75rem, var(--sideways-axis-size, 4vw)) }
 
   /* A tick is thinner than a strike here, so without lanes close strikes would hide each other. */
   .strikes { stroke-width: 2; transform: translateY(calc(-1 * var(--lift))) scaleY(var(--squeeze)) }
 
   /* The meeting's label is too wide here to fit between the axis's. */
   .track:has(.meeting) + .axis { visibility: hidden }
-}
-
-/* Beside the picture, the timeline has two thirds of the width, and must fit under the header. */
-@media (max-height: 32rem) and (min-width: 480px) and (orientation: landscape) {
-  .legend { font-size: min(0.75rem, 2vw) }
-  .axis { font-size: min(0.75rem, 2.5vw) }
-  .track { height: min(5.5rem, 100dvh - 8.25rem) }
 }
