@@ -1,4 +1,4 @@
-.summary { padding: 1.5rem; background: var(--background) }
+.summary { --pictures-share: 40%; padding: 1.5rem; background: var(--background) }
 
 .top { display: flex; flex-wrap: wrap; align-items: center; gap: 1rem 1.75rem; margin-bottom: 1.25rem }
 .top p { margin: 0; color: var(--dim) }
@@ -11,14 +11,24 @@
 .top button, .top input { min-height: 2.75rem }
 .top .primary { font-weight: 650 }
 
-/* Each column is as wide as its figures need, in any font. The pictures have a share of the table,
-   and never less than 200 pixels inside their padding. */
+/* Each column is as wide as its figures need, in any font. */
 .summary :global(table) { table-layout: auto; min-width: 0 }
-.summary :global(th:nth-child(2)) { width: 40%; min-width: calc(200px + 1.5rem) }
-.summary :global(th:last-child) { width: 8rem; min-width: 4.5rem }
+
+/* The pictures have a share of the table, and never less than 200 pixels inside their padding. Only
+   a heading that sorts can be given a class, so this one goes by its label, which no friend's is
+   mistaken for since theirs is numeric. */
+.summary :global(th[aria-label="How it played out"]:not(.numeric)) {
+  width: var(--pictures-share);
+  min-width: calc(200px + 1.5rem);
+}
+
+/* The table closes with a wide column of points, which are the friend's if there's a race and
+   otherwise the player's. Its heading is only as high as its words. */
+.summary :global(th):has(.closing) { width: 8rem; min-width: 4.5rem }
+.closing, .closing :global(*) { height: auto }
 
 /* A friend's name wraps in its column's heading, where the table would cut it short. */
-.summary :global(th:last-child *) { height: auto; text-align: end; white-space: normal; overflow-wrap: anywhere }
+.friends-name, .friends-name :global(*) { text-align: end; white-space: normal; overflow-wrap: anywhere }
 
 .street-name { font-weight: 600 }
 .street-name, .wait, .miss { white-space: nowrap }
@@ -56,10 +66,7 @@ line { stroke: currentColor; stroke-width: 2.5; vector-effect: non-scaling-strok
   .key { padding: 0.5rem }
 }
 
-@media (max-width: 56rem) {
-  .summary { padding: 1rem }
-  .summary :global(th:nth-child(2)) { width: 30% }
-}
+@media (max-width: 56rem) { .summary { --pictures-share: 30%; padding: 1rem } }
 
 @media (max-width: 40rem) {
   .top .row, .top button { flex: 1 1 auto }

@@ -51,6 +51,7 @@ fn lines_of(guesses: [Guess], race: Race?) -> List<Line> {
 pub view Summary() {
   live lines = lines_of(game.guesses, game.race)
   live columns = columns_for(game.race)
+  live closing_field = if game.race is none { "points" } else { "their_points" }
   live table = data_table.table(@lines, line => "{line.light}", @columns, is_paged: false)
 
   <section class="summary">
@@ -69,6 +70,15 @@ pub view Summary() {
       </div>
     </div>
     <data_table.Table table={@table} label="Your lights">
+      view header(index, column) {
+        <data_table.Header
+          table={@table}
+          index={index}
+          column={column}
+          class.closing={column.field == @closing_field}
+          class.friends-name={column.field == "their_points"}
+        />
+      }
       view cell(line, field) {
         if game.guesses.get(line.light) is some(guess) {
           <Cell line={line} guess={guess} field={field}/>
