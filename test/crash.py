@@ -4,16 +4,17 @@ import time
 
 from browser import ANN, Browser
 
-CY = "?route=7&from=Cy&beat=100-70-36-100-100-100-100&marks=d38f-9668-2cb4-3813-dd00-d817-1c75"
+# These are `bos_link` and its 606 points, from site/src/driver.tests.
+BO = "?route=7&from=Bo&beat=100-70-36-100-100-100-100&marks=d38f-9668-2cb4-3813-dd00-d817-1c75"
 
 
-def expect_to_race_cy(browser):
+def expect_to_race_bo(browser):
     tab = browser.open("")
-    tab.expect_text(".race", "Cy scored 606 on route 7.")
+    tab.expect_text(".race", "Bo scored 606 on route 7.")
     tab.press("Carry on")
-    tab.expect_text(".race", "Cy got 100. Cy leads by 16.")
-    tab.expect_text(".flag.friend", "Cy 14.50 s")
-    browser.open("?route=7").expect_text(".race", "Cy scored 606 on route 7.")
+    tab.expect_text(".race", "Bo got 100. Bo leads by 16.")
+    tab.expect_text(".flag.friend", "Bo 14.50 s")
+    browser.open("?route=7").expect_text(".race", "Bo scored 606 on route 7.")
 
 
 with Browser() as browser:
@@ -21,13 +22,13 @@ with Browser() as browser:
     time.sleep(2)
     browser.crash()
 
-    tab = browser.open(CY)
+    tab = browser.open(BO)
     tab.press("Start driving")
     tab.play_light(280)
-    tab.expect_text(".race", "Cy got 100. Cy leads by 16.")
-    expect_to_race_cy(browser)
+    tab.expect_text(".race", "Bo got 100. Bo leads by 16.")
+    expect_to_race_bo(browser)
 
     # It outlasts a second crash too.
     time.sleep(2)
     browser.crash()
-    expect_to_race_cy(browser)
+    expect_to_race_bo(browser)

@@ -11,12 +11,47 @@ WHOLE = [
     "sidewaysScrolling()",
 ]
 
+# The widths in rem at which the styles change. The first three are header.css's steps, and the
+# others are app.css's layouts. There's least room just past a step, where it no longer makes any.
+TWO_ROW_HEADER, TIGHT_HEADER, NAMELESS_HEADER = 20, 22, 44
+UPRIGHT, NARROW = 32, 40
+
+# These are in pixels. README.md promises the first with the usual font, the second with a larger
+# one, and the third for a preview on a sideways screen.
+NARROWEST, NARROWEST_WITH_LARGE_FONT, NARROWEST_PREVIEW = 280, 360, 540
+
+# From here, a sideways screen has the timeline beside the picture.
+BESIDE_PICTURE = 480
+
+
+def edge(rem, font=16):
+    """A step's edge, and the pixel past it."""
+    return [rem * font, rem * font + 1]
+
+
+def past(*steps, font=16):
+    return [rem * font + 1 for rem in steps]
+
+
+def around(rem, font=16):
+    """For a step that ends below its edge, and not at it."""
+    return [rem * font - 1, *edge(rem, font)]
+
+
+# The bare numbers are phones' widths, or those of phones whose page is zoomed in.
+USUAL_FONT = [NARROWEST, 288, 300, 340, 360, *around(TWO_ROW_HEADER)]
+USUAL_FONT += [*edge(TIGHT_HEADER), *edge(UPRIGHT), *past(NARROW, NAMELESS_HEADER)]
+FONT_20 = [NARROWEST_WITH_LARGE_FONT, 375, *around(TWO_ROW_HEADER, 20), *past(TIGHT_HEADER, font=20)]
+FONT_24 = [NARROWEST_WITH_LARGE_FONT, 390, 430, *around(TWO_ROW_HEADER, 24)]
+FONT_24 += past(TIGHT_HEADER, UPRIGHT, NARROW, NAMELESS_HEADER, font=24)
+SIDEWAYS = [BESIDE_PICTURE - 1, BESIDE_PICTURE, NARROWEST_PREVIEW]
+
 SCREENS = [
-    *screens([280, 288, 300, 319, 320, 321, 340, 352, 353, 360, 512, 513, 641, 705], [640]),
-    *screens([360, 375, 399, 400, 401, 441], [640], font=20),
-    *screens([360, 390, 430, 479, 480, 481, 529, 769, 961, 1057], [1100], font=24),
-    *screens([280, 479, 480, 540, 640, 641], [256]),
-    *screens([360, 479, 480, 540, 961], [320], font=24),
+    *screens(USUAL_FONT, [640]),
+    *screens(FONT_20, [640], font=20),
+    *screens(FONT_24, [1100], font=24),
+    *screens([NARROWEST, *SIDEWAYS, *edge(NARROW)], [256]),
+    *screens([NARROWEST_WITH_LARGE_FONT, *SIDEWAYS, *past(NARROW, font=24)], [320], font=24),
 ]
 
 

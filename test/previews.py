@@ -18,6 +18,8 @@ IN_VIEW = """[
   return isSeen ? [] : [`${selector} is out of view`]
 })"""
 
+# These run from the least that README.md promises to a large monitor. Each pair that's a pixel apart
+# is at a change of layout: 40, 50 and 56rem across, and 32rem down in each of the two fonts.
 WIDTHS = [540, 568, 600, 640, 641, 700, 768, 800, 801, 896, 897, 1024, 1280, 1920, 2560]
 HEIGHTS = [256, 280, 320, 360, 420, 512, 513, 539, 576, 640, 700, 768, 769, 880, 1080]
 
@@ -45,7 +47,9 @@ with Browser() as browser, Survey() as survey:
 
     # The last light has all three rhythms. Going back to the top stands in for the press.
     for screen in sideways(WIDTHS, HEIGHTS, 16) + sideways(WIDTHS[::2], HEIGHTS[::2], 24):
-        survey.look(tab, "the last light", [screen], "(scrollTo(0, 0), [])", IN_VIEW)
+        tab.set_screen(screen)
+        tab.run("scrollTo(0, 0)")
+        survey.look(tab, "the last light", [screen], IN_VIEW)
 
     tab.set_screen(Screen(568, 320))
     tab.play_light(400)

@@ -16,7 +16,9 @@ PICTURES = [
 
 def widths(narrowest, font):
     """Steps across, and takes both sides of each width at which the layout changes."""
-    changes = [rem * font + past for rem in (40, 48, 56) for past in (-1, 0, 1)]
+    narrow, rows_are_cards, smaller_pictures = 40, 48, 56
+    steps = (narrow, rows_are_cards, smaller_pictures)
+    changes = [rem * font + past for rem in steps for past in (-1, 0, 1)]
     return [*range(narrowest, 60 * font, font), *changes, 1280, 1920]
 
 
