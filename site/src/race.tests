@@ -1,4 +1,4 @@
-import test_tabs { css, open_blank_tab, open_tab }
+import test_tabs { css, open_blank_tab, open_tab, wait }
 import ./driver {
   anns_link, bos_link, dees_link, drive_home, eves_marks, fair_marks, leave_light, lock_in_at,
   meetings, open_game, play_light, race_home, route_7, shared_link, skip_to_summary, start_driving,
@@ -7,6 +7,17 @@ import ./driver {
 import ./saves { store_first_try }
 
 with test_tabs
+
+test "the example in README.md goes as it says" {
+  tab = open_game(link: anns_link)
+  expect tab.is_visible("Ann scored 560 on route 7.")
+  tab.click("Start driving")
+  wait_for_fog()
+  for key in ["shift+left", "shift+left", "enter"] { tab.press(key) }
+  wait(7s)
+  expect text_of(tab, ".flag") == "You 14.00 s | Together 14.50 s | Ann 15.00 s"
+  expect text_of(tab, ".points, .race") == "84 points | Ann got 84. You're level."
+}
 
 test "a race is told light by light, carried on without its link, and left for a new route" {
   set_time_limit(3m)
